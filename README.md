@@ -1,0 +1,3 @@
+# squarehole
+
+Shows how a turning bit can drill a hole with corners.

@@ -1,0 +1,33 @@
+// Points and regular polygons. Lengths are in millimeters and y points up. Angles are in radians,
+// counterclockwise from the x axis.
+import math { pi, tau }
+import vectors { Vec2, vec2 }
+
+pub type Point = Vec2<F64>
+
+// Beyond 64 sides, no picture could tell the rotor from a circle.
+pub type Sides = Int where 3 <= it <= 64
+
+// Returns the unit vector at this angle.
+pub fn direction(angle: F64) -> Point { vec2(angle.cos(), angle.sin()) }
+
+// A regular polygon that's centered on the origin, and stands on one of its sides.
+pub data Polygon { sides: Sides, side_length: F64 }
+
+// The distance from the center to the middle of a side.
+pub fn Polygon.inradius(self) -> F64 { @side_length / (2.0 * (pi / F64(@sides)).tan()) }
+
+// The distance from the center to a corner.
+pub fn Polygon.circumradius(self) -> F64 { @side_length / (2.0 * (pi / F64(@sides)).sin()) }
+
+// The angle at which each side faces outward, starting with the bottom one.
+pub fn Polygon.side_angles(self) -> List<F64> {
+  List.filled_by(@sides, side => tau * F64(side) / F64(@sides) - pi / 2.0)
+}
+
+test "a square's measurements" {
+  square = Polygon { sides: 4, side_length: 20.0 }
+  expect square.inradius().is_near(10.0, 1e-12)
+  expect square.circumradius().is_near(200.0.sqrt(), 1e-12)
+  expect (direction(square.side_angles()[0]) - vec2(0.0, -1.0)).length() < 1e-12
+}

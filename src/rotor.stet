@@ -1,0 +1,61 @@
+// The shape that turns snugly inside a regular polygon.
+//
+// A convex shape can turn in a regular n-gon, touching every side, just when its radius of
+// curvature averages the polygon's inradius and, as a function of the direction that its outline
+// faces, has no harmonics but those next to a multiple of n (Meissner, 1909). A cosine of frequency
+// n - 1 qualifies, and still does if it's held constant over each of n steps per period. That makes
+// an outline of circular arcs with n - 1 corners: a lens in a triangle, and the Reuleaux triangle
+// in a square.
+import math { pi, tau }
+import vectors { vec2 }
+import ./geometry { Point, Polygon, direction }
+
+// How round the corners are, in percent. At 0 they're sharp, and at 100 the rotor is a circle.
+pub type Rounding = Int where 0 <= it <= 100
+
+// A piece of the outline, which runs counterclockwise from where it faces the unit vector `from` to
+// where it faces `to`. A sharp corner is an arc with no radius.
+pub data Arc { center: Point, radius: F64, from: Point, to: Point }
+
+pub fn Arc.start(self) -> Point { @center + @from.scale(@radius) }
+pub fn Arc.end(self) -> Point { @center + @to.scale(@radius) }
+
+// The rotor's center is its origin, and its first corner lies along the x axis. Each arc turns
+// through the same angle.
+pub type Rotor { pub readonly guide: Polygon, pub readonly arcs: List<Arc> }
+
+pub fn Rotor.new(guide: Polygon, rounding: Rounding) -> Rotor {
+  count = guide.sides * (guide.sides - 1)
+  var arcs = List<Arc>(), joint = vec2(0.0, 0.0), center_sum = vec2(0.0, 0.0)
+  for index in 0..count {
+    radius = arc_radius(guide, rounding, index % guide.sides)
+    from = direction(tau * F64(index) / F64(count))
+    to = direction(tau * F64(index + 1) / F64(count))
+    arc = Arc { center: joint - from.scale(radius), radius, from, to }
+    joint = arc.end()
+    center_sum += arc.center
+    arcs.push(arc)
+  }
+
+  middle = center_sum.scale(1.0 / F64(count))
+  for edit arc in arcs { arc.center -= middle }
+  Rotor { guide, arcs }
+}
+
+// The radius of the arc that's `step` arcs past the middle of a corner.
+fn arc_radius(guide: Polygon, rounding: Rounding, step: Int) -> F64 {
+  // Counting from the nearer corner makes a sharp one's radius exactly 0, and never just below it.
+  from_corner = min(step, guide.sides - 1 - step)
+  half_step = pi / F64(guide.sides)
+  wave = (F64(2 * from_corner + 1) * half_step).cos() / half_step.cos()
+  guide.inradius() * (1.0 - wave * F64(100 - rounding) / 100.0)
+}
+
+pub fn Rotor.corner_count(self) -> Int { @guide.sides - 1 }
+
+// How far the rotor extends from its center toward a wall that faces it from this angle.
+pub fn Rotor.extent(self, angle: F64) -> F64 {
+  index = (angle / tau * F64(@arcs.size)).floor().to_int() else panic("an angle is finite")
+  arc = @arcs[index.floor_mod(@arcs.size)]
+  arc.center.dot(direction(angle)) + arc.radius
+}

@@ -1,0 +1,6 @@
+#!/bin/sh
+# Runs the built program, $PROGRAM, in an empty folder.
+set -eu
+
+"$PROGRAM" --sides 6 > report
+grep -F '5 corners' report
