@@ -1,5 +1,6 @@
 import cli
 import ./geometry { Polygon, Sides }
+import ./motion
 import ./rotor { Rotor, Rounding }
 
 type Length = F64 where 1.0 <= it <= 10_000.0, "must be from 1 to 10000 mm"
@@ -19,5 +20,7 @@ fn main() -> u8 {
   Console.print(
     "Rotor: {rotor.corner_count()} corners, {rotor.extent(0.0).to_fixed(3)} mm from its center"
   )
+  wander = motion.wander(motion.solve_turn(rotor))
+  Console.print("Center: wanders up to {wander.to_fixed(3)} mm from the middle")
   0
 }

@@ -1,0 +1,61 @@
+// Where the rotor's center has to be as it turns, and how well it then fits the guide.
+import math { pi, tau }
+import vectors { vec2 }
+import ./geometry { Point, direction }
+import ./rotor { Rotor }
+
+// How far the rotor may stand off a side of the guide or cross it, in millimeters.
+pub const tolerance = 0.000001
+
+// A turn is followed in steps of a quarter of a degree.
+pub const steps_per_turn = 1440
+
+// Where the rotor's center is, and the angle at which its first corner points.
+pub data Pose { center: Point, heading: F64 }
+
+// Returns where a point of the rotor is in this pose.
+pub fn Pose.place(self, point: Point) -> Point { @center + point.rotate(direction(@heading)) }
+
+// The rotor starts with its first corner up, and turns clockwise, as a drill does.
+fn heading_at(step: Int) -> F64 { pi / 2.0 - tau * F64(step) / F64(steps_per_turn) }
+
+// Returns the gap between the rotor and each side, which is negative where it crosses one.
+fn gaps(rotor: Rotor, pose: Pose) -> List<F64> {
+  inradius = rotor.guide.inradius()
+  rotor.guide.side_angles().map(angle => {
+    inradius - pose.center.dot(direction(angle)) - rotor.extent(angle - pose.heading)
+  })
+}
+
+// Each side gives an equation for the center, and this is their least-squares solution. It's this
+// simple because the sides face evenly in all directions.
+fn solve_pose(rotor: Rotor, heading: F64) -> Pose {
+  centered_gaps = gaps(rotor, Pose { center: vec2(0.0, 0.0), heading })
+  var pull = vec2(0.0, 0.0)
+  for side, angle in rotor.guide.side_angles() {
+    pull += direction(angle).scale(centered_gaps[side])
+  }
+
+  Pose { center: pull.scale(2.0 / F64(rotor.guide.sides)), heading }
+}
+
+fn is_snug(rotor: Rotor, pose: Pose) -> Bool {
+  gaps(rotor, pose).all(gap => -tolerance <= gap <= tolerance)
+}
+
+// Returns the rotor's pose at each step of one turn. The last is the first again, a turn later.
+pub fn solve_turn(rotor: Rotor) -> List<Pose> {
+  claim result.size == steps_per_turn + 1
+  claim every pose in result { is_snug(rotor, pose) }
+
+  poses = List.filled_by(steps_per_turn + 1, step => solve_pose(rotor, heading_at(step)))
+  if not poses.all(pose => is_snug(rotor, pose)) { panic("the rotor doesn't fit its guide") }
+  poses
+}
+
+// Returns the farthest that the rotor's center gets from the guide's.
+pub fn wander(poses: [Pose]) -> F64 {
+  var farthest = 0.0
+  for pose in poses { farthest = max(farthest, pose.center.length()) }
+  farthest
+}

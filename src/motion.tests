@@ -1,0 +1,56 @@
+import ./geometry { Polygon, Sides }
+import ./rotor { Rounding }
+
+const square = Polygon { sides: 4, side_length: 20.0 }
+
+test "the Reuleaux triangle's center follows its known path" {
+  poses = solve_turn(Rotor.new(square, 0))
+  expect (poses[0].center - vec2(0.0, 10.0 - 20.0 / 3.0.sqrt())).length() < 1e-9
+
+  // It's farthest out when a corner points along a diagonal.
+  diagonal = 20.0 * (0.5 + 3.0.sqrt() / 6.0 - 0.5.sqrt())
+  expect poses[steps_per_turn / 8].center.length().is_near(diagonal, 1e-9)
+  expect wander(poses).is_near(diagonal, 1e-9)
+}
+
+// This measures points of the outline against the lines between the guide's corners, so it relies
+// on neither `extent` nor `gaps`.
+test "at any heading, the outline touches every side and crosses none" (
+  sides: Sides,
+  rounding: Rounding,
+  turned: u16,
+) {
+  guide = Polygon { sides, side_length: 20.0 }
+  rotor = Rotor.new(guide, rounding)
+  pose = solve_pose(rotor, tau * F64(turned) / 65521.0)
+  corners = List.filled_by(sides, corner => {
+    direction(pi * F64(2 * corner - 1) / F64(sides) - pi / 2.0).scale(guide.circumradius())
+  })
+
+  for side, corner in corners {
+    along = (corners[(side + 1) % sides] - corner).scale(1.0 / 20.0)
+    outward = vec2(along.y, -along.x).rotate(direction(-pose.heading))
+    var gap = F64.infinity()
+    for arc in rotor.arcs {
+      // An arc is nearest to a line at one of its ends, or where it faces the line.
+      faces_side = arc.from.cross(outward) >= 0.0 and outward.cross(arc.to) >= 0.0
+      nearest = if faces_side { arc.center + outward.scale(arc.radius) } else { arc.start() }
+      gap = min(gap, along.cross(pose.place(nearest) - corner))
+    }
+
+    expect gap.abs() <= 1e-6
+  }
+}
+
+test "every guide has a snug turn, even the largest" {
+  rotor = Rotor.new(Polygon { sides: each(3..=64), side_length: 10_000.0 }, 0)
+  poses = solve_turn(rotor)
+  expect (poses[0].center - poses[steps_per_turn].center).length() <= tolerance
+}
+
+test "a rotor that's off its path isn't snug" {
+  rotor = Rotor.new(square, 0)
+  pose = solve_pose(rotor, 0.3)
+  expect is_snug(rotor, pose)
+  expect not is_snug(rotor, Pose { ..pose, center: pose.center + vec2(0.000002, 0.0) })
+}
