@@ -1,0 +1,93 @@
+// The material: a square grid of cells, centered on the requested hole.
+import vectors { vec2 }
+import ./geometry { Point, Polygon, direction }
+
+// How many cells span the circle that's inscribed in the hole.
+pub type Resolution = Int where 10 <= it <= 1000
+
+// A removed cell holds the step of the turn that removed it.
+pub type Cell =
+  | uncut        // in the hole, and still there
+  | cut(u16)     // in the hole, and removed
+  | surround     // outside the hole, and still there
+  | gouged(u16)  // outside the hole, and removed
+
+pub fn Cell.is_removed(self) -> Bool { self is :cut(_) | :gouged(_) }
+fn Cell.is_in_hole(self) -> Bool { self is :uncut | :cut(_) }
+
+// The cells are in rows of `width`, from the bottom left. `starting_total` is how many of them the
+// hole had before any was cut.
+pub type Plate {
+  pub readonly width: Size,
+  pub readonly cell_size: F64,
+  pub readonly cells: List<Cell>,
+  pub readonly starting_total: Size,
+}
+  claim @cells.count(cell => cell.is_in_hole()) == @starting_total
+  claim every method {
+    @starting_total == old @starting_total
+      and @cells.size == old @cells.size
+      and every index, cell in old @cells {
+        if cell.is_removed() { @cells[index] == cell }
+      }
+  }
+
+// Makes a whole plate that covers the hole, and everything within `reach` of its center. A cell is
+// in the hole if its center is. The hole's cells are the same whatever the reach.
+pub fn Plate.new(hole: Polygon, resolution: Resolution, reach: F64) -> Plate {
+  claim every cell in result.cells { not cell.is_removed() }
+
+  inradius = hole.inradius()
+  cell_size = 2.0 * inradius / F64(resolution)
+  margin = (max(reach, hole.circumradius()) - inradius) / cell_size
+  width = resolution + 2 * (margin.ceil().to_int() else panic("a reach is finite"))
+  normals = hole.side_angles().map(angle => direction(angle))
+  cells: List<Cell> = List.filled_by(width * width, index => {
+    center = cell_center(width, cell_size, index)
+    if normals.all(normal => center.dot(normal) <= inradius) { :uncut } else { :surround }
+  })
+
+  starting_total = cells.count(cell => cell.is_in_hole())
+  Plate { width, cell_size, cells, starting_total }
+}
+
+fn cell_center(width: Int, cell_size: F64, index: Int) -> Point {
+  middle = F64(width - 1) / 2.0
+  vec2(F64(index % width) - middle, F64(index / width) - middle).scale(cell_size)
+}
+
+// Converts a point to the grid's units, in which a cell's center is at (column, row).
+pub fn Plate.to_grid(self, point: Point) -> Point {
+  point.map(coordinate => coordinate / @cell_size + F64(@width - 1) / 2.0)
+}
+
+// The area of this many cells, in square millimeters.
+pub fn Plate.area(self, cell_count: Int) -> F64 { F64(cell_count) * @cell_size * @cell_size }
+
+// Removes the cells of a row from column `first` up to, but not including, column `end`.
+pub fn Plate.remove_run(edit self, row: Size, first: Size, end: Size, step: u16) {
+  require row < @width, first <= end <= @width
+
+  start = row * @width
+  for index in start + first..start + end {
+    match @cells[index] {
+      :uncut => @cells[index] = :cut(step)
+      :surround => @cells[index] = :gouged(step)
+      :cut(_) | :gouged(_) => {}
+    }
+  }
+}
+
+// How many cells are in each state. Gouged cells were never part of the hole's total.
+pub data Tally { cut: Size, uncut: Size, gouged: Size }
+
+pub fn Plate.tally(self) -> Tally {
+  claim result.cut + result.uncut == @starting_total
+  claim (result.gouged == 0) == every cell in @cells { cell is not :gouged(_) }
+
+  Tally {
+    cut: @cells.count(cell => cell is :cut(_)),
+    uncut: @cells.count(cell => cell is :uncut),
+    gouged: @cells.count(cell => cell is :gouged(_)),
+  }
+}

@@ -1,0 +1,31 @@
+import math { pi }
+import ./geometry { Sides }
+
+const square = Polygon { sides: 4, side_length: 20.0 }
+
+test "a square hole is a whole number of cells, whatever the reach" {
+  resolution = each(10, 11, 64)
+  plate = Plate.new(square, resolution, each(0.0, 31.0))
+  expect plate.tally() == Tally { cut: 0, uncut: resolution * resolution, gouged: 0 }
+  expect plate.area(plate.starting_total).is_near(400.0, 1e-9)
+}
+
+test "a hole's cells add up to its area" (sides: Sides) {
+  plate = Plate.new(Polygon { sides, side_length: 2.0 }, 100, 0.0)
+  area = F64(sides) / (pi / F64(sides)).tan()
+  expect plate.area(plate.starting_total).is_near(area, area / 200.0)
+}
+
+test "a run removes just its own cells, and each keeps the step that first removed it" {
+  var plate = Plate.new(square, 10, 0.0)
+  expect plate.width == 16
+  plate.remove_run(3, 2, 5, 7)
+  plate.remove_run(3, 4, 6, 9)
+  expect plate.cells[49..55] == [:surround, :gouged(7), :cut(7), :cut(7), :cut(9), :uncut]
+  expect plate.tally() == Tally { cut: 3, uncut: 97, gouged: 1 }
+}
+
+test "the grid's units put a cell's center at its column and row" {
+  plate = Plate.new(square, 10, 0.0)
+  expect (plate.to_grid(vec2(-9.0, 1.0)) - vec2(3.0, 8.0)).length() < 1e-12
+}
