@@ -1,0 +1,34 @@
+// Where a cutting tip sits on the rotor.
+import ./geometry { Point, direction }
+
+// `distance` is in millimeters from the rotor's center, and `degrees` go counterclockwise from its
+// first corner. It's written as DISTANCE@DEGREES, with every digit that it has, so a tip that's
+// printed and typed back in is the same tip.
+pub data Tip { distance: F64, degrees: F64 }
+
+pub Tip is Shown, FromText {
+  misfit = "must be MM@DEGREES, as in 11.5@120, with an angle from -360 to 360"
+
+  fn text(self) -> Text { "{@distance}@{@degrees}" }
+
+  fn read(text: Str) -> Tip? {
+    (before, after) = text.cut('@')
+    distance = try before.to_float()
+    degrees = try (try after).to_float()
+    if not (distance.is_finite() and distance >= 0.0 and degrees.abs() <= 360.0) { return none }
+    Tip { distance, degrees }
+  }
+}
+
+// The tip's position in the rotor's own coordinates.
+pub fn Tip.point(self) -> Point { direction(@degrees.to_radians()).scale(@distance) }
+
+test "a tip reads back as it's printed" (micrometers: u32, millidegrees: u32) {
+  tip = Tip { distance: F64(micrometers) / 1000.0, degrees: F64(millidegrees % 360_000) / 1000.0 }
+  expect Tip.read("{tip}") == tip
+}
+
+test "a malformed tip is refused" {
+  expect Tip.read(each("", "5", "5@", "@5", "-1@0", "5@361", "nan@0", "inf@0", "5@nan", "1@2@3"))
+    is none
+}
