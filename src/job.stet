@@ -13,11 +13,63 @@ pub type Job {
   pub readonly resolution: Resolution,
 }
 
+// The rotor's center would wander out of the hole, and take every cutting edge with it. Any side
+// longer than `shortest_side` would do.
+pub data HoleTooSmall { shortest_side: F64 }
+
 // `hole_side` is the length of a side of the hole, which has the guide's shape and center.
 pub fn Job.new(take rotor: Rotor, hole_side: F64, resolution: Resolution) -> Job {
   poses = motion.solve_turn(rotor)
   hole = Polygon { sides: rotor.guide.sides, side_length: hole_side }
-  Job { rotor, poses, hole, resolution }
+  job = Job { rotor, poses, hole, resolution }
+  center = Tip { distance: 0.0, degrees: 0.0 }
+  if not job.is_safe(center) {
+    needed_inradius = hole.inradius() + job.overcut(center) + motion.tolerance
+    fail HoleTooSmall { shortest_side: hole_side * needed_inradius / hole.inradius() }
+  }
+
+  job
+}
+
+// How far the tip ever gets past a side of the hole, which is negative if it stays inside. This is
+// exact for the whole turn, and depends on neither the steps nor the cells.
+pub fn Job.overcut(self, tip: Tip) -> F64 {
+  @rotor.distance_outside(tip.point()) + @rotor.guide.inradius() - @hole.inradius()
+}
+
+// Whether the tip stays in the hole, with the tolerance to spare. Its whole edge then does, since
+// the hole is convex and the rotor's center stays in it.
+pub fn Job.is_safe(self, tip: Tip) -> Bool { @overcut(tip) <= -motion.tolerance }
+
+// Whether the tip leaves the hole by more than the tolerance. One that just grazes the hole's side
+// is accepted from the machinist, though it isn't safe enough to suggest.
+pub fn Job.cuts_outside(self, tip: Tip) -> Bool { @overcut(tip) > motion.tolerance }
+
+// Returns the safe tip that's farthest out at this angle, in whole micrometers.
+pub fn Job.longest_safe_tip(self, degrees: F64) -> Tip {
+  var safe = 0
+  var too_long = (2000.0 * @hole.circumradius()).to_int() else panic("a hole's size is finite")
+  while too_long - safe > 1 {
+    middle = (safe + too_long) / 2
+    if @is_safe(Tip { distance: F64(middle) / 1000.0, degrees }) {
+      safe = middle
+    } else {
+      too_long = middle
+    }
+  }
+
+  Tip { distance: F64(safe) / 1000.0, degrees }
+}
+
+// Returns the longest safe tip that's `offset` degrees past one of the rotor's corners.
+pub fn Job.tip_near_corner(self, corner: Int, offset: F64) -> Tip {
+  degrees = 360.0 * F64(corner) / F64(@rotor.corner_count()) + offset
+  @longest_safe_tip(degrees.floor_mod(360.0).round_to(3))
+}
+
+// The usual bit, with a tip toward each of the rotor's corners.
+pub fn Job.corner_tips(self) -> List<Tip> {
+  List.filled_by(@rotor.corner_count(), corner => @tip_near_corner(corner, 0.0))
 }
 
 // Returns the plate after one whole turn, which is all that these tips will ever cut.

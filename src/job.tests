@@ -75,3 +75,53 @@ test "the cut matches a model that follows each cell" (
     if depth.abs() > 0.001 { expect plate.cells[index].is_removed() == (depth > 0.0) }
   }
 }
+
+// How far the tip gets past the hole's sides, by looking at each step.
+fn measured_overcut(job: Job, tip: Tip) -> F64 {
+  var worst = -F64.infinity()
+  normals = job.hole.side_angles().map(angle => vec2(angle.cos(), angle.sin()))
+  for pose in job.poses {
+    at = pose.place(tip.point())
+    for normal in normals { worst = max(worst, at.dot(normal) - job.hole.inradius()) }
+  }
+
+  worst
+}
+
+test "the overcut is the farthest that the tip gets past the hole" (
+  sides: FewSides,
+  rounding: Rounding,
+  tenths: u8,
+  degrees: u8,
+  shrink: u8,
+) {
+  guide = Polygon { sides, side_length: 20.0 }
+  job = Job(Rotor(guide, rounding), 20.0 - F64(shrink) / 50.0, 10)
+  tip = Tip { distance: F64(tenths) / 10.0, degrees: F64(degrees) }
+
+  // The steps can only miss the very worst moment, and not by much.
+  expect -1e-9 <= job.overcut(tip) - measured_overcut(job, tip) <= 0.001
+}
+
+test "the longest safe tip stays inside, and a micrometer more wouldn't" (
+  sides: FewSides,
+  rounding: Rounding,
+  degrees: u8,
+) {
+  job = job_for(sides, rounding, 10)
+  tip = job.longest_safe_tip(F64(degrees))
+  expect measured_overcut(job, tip) < 0.0
+  expect not job.is_safe(Tip { ..tip, distance: tip.distance + 0.001 })
+}
+
+test "a tip that grazes the hole is neither safe nor outside" {
+  job = job_for(4, 100, 10)
+  tip = Tip { distance: 10.0, degrees: 0.0 }
+  expect not job.is_safe(tip) and not job.cuts_outside(tip)
+}
+
+test "a hole has to hold the center's path" {
+  rotor = Rotor(Polygon { sides: 4, side_length: 20.0 }, 0)
+  expect Job(rotor, 3.094, 10) fails HoleTooSmall { .. }
+  expect Job(rotor, 3.095, 10).corner_tips().size == 3
+}

@@ -59,3 +59,19 @@ pub fn Rotor.extent(self, angle: F64) -> F64 {
   arc = @arcs[index.floor_mod(@arcs.size)]
   arc.center.dot(direction(angle)) + arc.radius
 }
+
+// How far a point lies beyond the rotor's outline, which is negative if it's inside. That's also
+// the most by which it ever passes a wall that the rotor turns against.
+pub fn Rotor.distance_outside(self, point: Point) -> F64 {
+  var farthest = -F64.infinity()
+  for arc in @arcs {
+    offset = point - arc.center
+    is_faced = arc.from.cross(offset) >= 0.0 and offset.cross(arc.to) >= 0.0
+
+    // Otherwise the arc's worst wall is at one of its ends, and the next arc tries the other end.
+    along = if is_faced { offset.length() } else { offset.dot(arc.from) }
+    farthest = max(farthest, along - arc.radius)
+  }
+
+  farthest
+}
