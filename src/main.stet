@@ -1,26 +1,82 @@
 import cli
+import io
+import system
 import ./geometry { Polygon, Sides }
-import ./motion
+import ./job { Job }
+import ./plate { Resolution }
+import ./report
 import ./rotor { Rotor, Rounding }
+import ./search { Trial }
+import ./tip { Tip }
 
 type Length = F64 where 1.0 <= it <= 10_000.0, "must be from 1 to 10000 mm"
 
-// Builds a rotor that turns snugly inside a regular polygon.
+// Shows how a rotor that turns inside a regular guide drills a hole with corners.
 data Options {
-  sides: Sides = 4,        // how many sides the guide has
-  guide: Length = 20.0,    // the length of a side of the guide
-  rounding: Rounding = 0,  // the rotor's corners, from 0 (sharp) to 100 (a circle)
+  sides: Sides = 4,  // how many sides the guide has
+  guide: Length = 20.0,  // the length of a side of the guide
+  hole: Length?,  // the length of a side of the hole, if it's less than the guide's
+  rounding: Rounding = 0,  // how round the rotor's corners are, from sharp to a circle
+  tips: List<Tip>,  // a tip's distance from the rotor's center, and angle from its first corner
+  cells: Resolution = 400,  // how many cells span the hole
 }
 
-Options is cli.Cli { guide as "--guide MM", rounding as "--rounding PERCENT" }
+Options is cli.Cli {
+  guide as "--guide MM"
+  hole as "--hole MM"
+  rounding as "--rounding PERCENT"
+  tips as "--tip MM@DEGREES"
+}
+
+// The options don't fit together.
+type Refusal { message: Text }
+
+fn plan_job(options: Options) -> Job {
+  hole_side = options.hole else options.guide
+  if hole_side > options.guide {
+    fail Refusal { message: "--hole can't be larger than --guide" }
+  }
+
+  guide = Polygon { sides: options.sides, side_length: options.guide }
+  Job(Rotor(guide, options.rounding), hole_side, options.cells) catch e {
+    shortest = (e.shortest_side * 1000.0).ceil() / 1000.0
+    fail Refusal {
+      message: "--hole must be at least {shortest} mm, or the rotor's center would wander out of it",
+    }
+  }
+}
+
+fn choose_tips(job: Job, given: [Tip]) -> List<Tip> {
+  // The plate grows to cover the tips, so they need a limit. One this long is never in the hole.
+  longest = (2.0 * job.hole.circumradius()).ceil()
+  if given.first_where(tip => tip.distance > longest) is some(tip) {
+    fail Refusal { message: "--tip {tip} is far outside the hole: the limit is {longest} mm" }
+  }
+
+  if given.is_empty() { job.corner_tips() } else { given }
+}
+
+fn run(options: Options) {
+  job = plan_job(options)
+  given = Trial(job, choose_tips(job, options.tips))
+  title = if options.tips.is_empty() { "Default tips" } else { "Your tips" }
+  advice = match search.suggest(job, given) {
+    some(found) => report.outcome(job, "Suggested tips", found.tips, found.plate)
+    none => "No safe tips were found that leave less uncut.\n"
+  }
+
+  outcome = report.outcome(job, title, given.tips, given.plate)
+  io.write_stdout("{report.setup(job)}\n{outcome}\n{advice}")
+}
 
 fn main() -> u8 {
   options = cli.read<Options>("squarehole") catch e { return cli.report(e) }
-  rotor = Rotor.new(Polygon { sides: options.sides, side_length: options.guide }, options.rounding)
-  Console.print(
-    "Rotor: {rotor.corner_count()} corners, {rotor.extent(0.0).to_fixed(3)} mm from its center"
-  )
-  wander = motion.wander(motion.solve_turn(rotor))
-  Console.print("Center: wanders up to {wander.to_fixed(3)} mm from the middle")
+  run(options) catch e {
+    return match e {
+      Refusal(refusal) => io.report(2, "squarehole: {system.unquoted_line(refusal.message)}")
+      io.Error(reason) => io.report(1, "squarehole: {reason}")
+    }
+  }
+
   0
 }

@@ -1,0 +1,52 @@
+// Words the results for the machinist.
+import ./job { Job }
+import ./motion
+import ./plate { Plate }
+import ./tip { Tip }
+
+// Describes the guide, the rotor and the hole.
+pub fn setup(job: Job) -> Text {
+  guide = job.rotor.guide
+  wander = motion.wander(job.poses)
+  """
+    Guide:   {guide.sides} sides of {guide.side_length} mm
+    Rotor:   {job.rotor.corner_count()} corners, {job.rotor.extent(0.0).to_fixed(3)} mm from its center
+    Fit:     touches every side and crosses none, within {motion.tolerance.without_exponent()} mm
+    Center:  wanders up to {wander.to_fixed(3)} mm from the middle
+    Hole:    {job.hole.sides} sides of {job.hole.side_length} mm
+
+    """
+}
+
+// Describes what some tips cut.
+pub fn outcome(job: Job, title: Str, tips: [Tip], plate: Plate) -> Text {
+  tally = plate.tally()
+  """
+    {title}: {tips.map(tip => "--tip {tip}").join(" ")}
+      Cut:     {amount(plate, tally.cut)}, {tally.cut} cells
+      Uncut:   {amount(plate, tally.uncut)}, {tally.uncut} cells
+      Total:   {amount(plate, plate.starting_total)}, {plate.starting_total} cells
+      Outside: {damage(job, tips, plate) else "nothing"}
+
+    """
+}
+
+// The area of some cells, and their share of the hole.
+pub fn amount(plate: Plate, cell_count: Int) -> Text {
+  // Rounding ties to even makes the cut and uncut shares add up to exactly 100%.
+  hundredths =
+    cell_count.mul_div(10_000, plate.starting_total, :half_even) else panic("a hole has cells")
+  "{area(plate, cell_count)} ({hundredths / 100}.{(hundredths % 100).zero_pad(2)}%)"
+}
+
+fn area(plate: Plate, cell_count: Int) -> Text { "{plate.area(cell_count).to_fixed(3)} mm²" }
+
+// Says what the tips cut outside the hole, if they cut anything there.
+pub fn damage(job: Job, tips: [Tip], plate: Plate) -> Text? {
+  worst = try tips.max_by(tip => job.overcut(tip))
+  if not job.cuts_outside(worst) { return none }
+
+  // Rounding up keeps a slight overcut from reading as none.
+  depth = ((job.overcut(worst) - motion.tolerance) * 1000.0).ceil() / 1000.0
+  "{area(plate, plate.tally().gouged)}, up to {depth.to_fixed(3)} mm past the hole"
+}

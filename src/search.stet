@@ -1,0 +1,89 @@
+// Looks for tip positions that leave less uncut.
+//
+// A longer edge cuts all that a shorter one at the same angle does, so only the longest safe tip at
+// each angle is worth trying. And over a whole turn each of the rotor's corners follows the same
+// path, so only the angles around one corner differ.
+import ./job { Job }
+import ./plate { Plate }
+import ./tip { Tip }
+
+// How many angles are tried on each side of a corner.
+const angles_per_side = 24
+
+// Some tips, and the plate that they leave.
+pub type Trial { pub readonly tips: List<Tip>, pub readonly plate: Plate }
+
+pub fn Trial.new(job: Job, take tips: List<Tip>) -> Trial {
+  plate = job.drill(tips)
+  Trial { tips, plate }
+}
+
+// Returns safe tips that do better than the given ones, or none if it finds none. They're no more
+// in number. Any safe tips are better than ones that cut outside the hole.
+pub fn suggest(job: Job, given: Trial) -> Trial? {
+  claim if result is some(found) {
+    every tip in found.tips { job.overcut(tip) < 0.0 }
+      and every cell in found.plate.cells { cell is not :gouged(_) }
+  }
+
+  claim if result is some(found) {
+    found.plate.tally().uncut < given.plate.tally().uncut
+      or given.tips.any(tip => job.cuts_outside(tip))
+  }
+
+  claim if given.tips.any(tip => job.cuts_outside(tip)) { result is not none }
+
+  // On a tie, the machinist keeps her own angles.
+  resized = Trial(job, given.tips.map(tip => job.longest_safe_tip(tip.degrees)))
+  moved = Trial(job, choose_greedily(job, given.tips.size))
+  best = if moved.plate.tally().uncut < resized.plate.tally().uncut { moved } else { resized }
+
+  tally = best.plate.tally()
+  if tally.gouged > 0 or not best.tips.all(tip => job.is_safe(tip)) {
+    panic("the search chose a tip that cuts outside the hole")
+  }
+
+  is_better =
+    tally.uncut < given.plate.tally().uncut or given.tips.any(tip => job.cuts_outside(tip))
+  if is_better { best } else { none }
+}
+
+// Adds up to `count` tips, each where it cuts the most of what the others leave. They go to the
+// corners in turn, to share the load.
+fn choose_greedily(job: Job, count: Int) -> List<Tip> {
+  var plate = job.drill([]), tips = List<Tip>(), offsets = List<F64>()
+  while tips.size < count {
+    corner = tips.size % job.rotor.corner_count()
+    offset = best_offset(job, plate, corner) else break
+    tip = job.tip_near_corner(corner, offset)
+    job.turn(edit plate, [tip])
+    tips.push(tip)
+    offsets.push(offset)
+  }
+
+  // More tips would cut nothing new, but those that are left over can balance the bare corners.
+  for corner in tips.size..min(count, job.rotor.corner_count()) {
+    tips.push(job.tip_near_corner(corner, offsets.first() else 0.0))
+  }
+
+  tips
+}
+
+// Returns the angle from this corner at which a tip would cut the most, or none if no tip would cut
+// anything. Of equally good angles, the nearest to the corner wins.
+fn best_offset(job: Job, plate: Plate, corner: Int) -> F64? {
+  spacing = 180.0 / F64(job.rotor.corner_count() * angles_per_side)
+  var best: F64? = none, least_uncut = plate.tally().uncut
+  for index in 0..2 * angles_per_side {
+    offset = spacing * F64(if index % 2 == 0 { -index / 2 } else { (index + 1) / 2 })
+    var tried = copy plate
+    job.turn(edit tried, [job.tip_near_corner(corner, offset)])
+    uncut = tried.tally().uncut
+    if uncut < least_uncut {
+      best = offset
+      least_uncut = uncut
+    }
+  }
+
+  best
+}

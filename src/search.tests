@@ -1,0 +1,55 @@
+import ./geometry { Polygon, Sides, direction }
+import ./rotor { Rotor, Rounding }
+
+fn job_for(sides: Sides, rounding: Rounding, hole_side: F64) -> Job {
+  Job(Rotor(Polygon { sides, side_length: 20.0 }, rounding), hole_side, 60)
+}
+
+fn suggested_tips(job: Job, tips: [Tip]) -> List<Tip>? { suggest(job, Trial(job, tips))?.tips }
+
+test "a timid tip is moved out to the rotor's corner" {
+  expect suggested_tips(job_for(4, 0, 20.0), [Tip { distance: 8.0, degrees: 30.0 }])
+    == [Tip { distance: 11.547, degrees: 0.0 }]
+}
+
+test "a tip that cuts outside is pulled in, though it left nothing uncut" {
+  expect suggested_tips(job_for(4, 0, 20.0), [Tip { distance: 14.0, degrees: 120.0 }])
+    == [Tip { distance: 11.547, degrees: 120.0 }]
+}
+
+test "nothing beats the Reuleaux triangle's own corners" {
+  job = job_for(4, 0, 20.0)
+  expect suggested_tips(job, job.corner_tips()) is none
+}
+
+test "on rounded corners, tips do better at different angles" {
+  job = job_for(4, 30, 20.0)
+  given = Trial(job, job.corner_tips())
+  found = suggest(job, given) else panic("nothing was suggested")
+  expect found.tips.size == 3
+  expect found.plate.tally().uncut < given.plate.tally().uncut * 9 / 10
+}
+
+type FewSides = Int where 3 <= it <= 8
+
+test "a suggestion is no more tips, and none is ever seen outside the hole" (
+  sides: FewSides,
+  rounding: Rounding,
+  shrink: u8,
+  spots: [(u8, u8); 2],
+) {
+  job = Job(Rotor(Polygon { sides, side_length: 20.0 }, rounding), 20.0 - F64(shrink) / 30.0, 12)
+  tips =
+    spots.map(((tenths, degrees)) => Tip { distance: F64(tenths) / 10.0, degrees: F64(degrees) })
+  found = suggest(job, Trial(job, tips)) else return
+  expect 1 <= found.tips.size <= 2
+  expect found.plate.cells == job.drill(found.tips).cells
+
+  normals = job.hole.side_angles().map(angle => direction(angle))
+  for tip in found.tips {
+    for pose in job.poses {
+      at = pose.place(tip.point())
+      expect normals.all(normal => at.dot(normal) < job.hole.inradius())
+    }
+  }
+}
