@@ -35,7 +35,7 @@ pub fn suggest(job: Job, given: Trial) -> Trial? {
 
   // On a tie, the machinist keeps her own angles.
   resized = Trial(job, given.tips.map(tip => job.longest_safe_tip(tip.degrees)))
-  moved = Trial(job, choose_greedily(job, given.tips.size))
+  moved = Trial(job, choose_tips(job, given.tips.size))
   best = if moved.plate.tally().uncut < resized.plate.tally().uncut { moved } else { resized }
 
   tally = best.plate.tally()
@@ -48,42 +48,66 @@ pub fn suggest(job: Job, given: Trial) -> Trial? {
   if is_better { best } else { none }
 }
 
-// Adds up to `count` tips, each where it cuts the most of what the others leave. They go to the
-// corners in turn, to share the load.
-fn choose_greedily(job: Job, count: Int) -> List<Tip> {
-  var plate = job.drill([]), tips = List<Tip>(), offsets = List<F64>()
-  while tips.size < count {
-    corner = tips.size % job.rotor.corner_count()
-    offset = best_offset(job, plate, corner) else break
-    tip = job.tip_near_corner(corner, offset)
-    job.turn(edit plate, [tip])
-    tips.push(tip)
-    offsets.push(offset)
-  }
+// Chooses up to `count` tips. They go to the corners in turn, to share the load.
+fn choose_tips(job: Job, count: Int) -> List<Tip> {
+  var tips = add_greedily(job, count)
+  reconsider(job, edit tips)
 
   // More tips would cut nothing new, but those that are left over can balance the bare corners.
   for corner in tips.size..min(count, job.rotor.corner_count()) {
-    tips.push(job.tip_near_corner(corner, offsets.first() else 0.0))
+    tips.push(job.tip_near_corner(corner, 0.0))
   }
 
   tips
 }
 
-// Returns the angle from this corner at which a tip would cut the most, or none if no tip would cut
-// anything. Of equally good angles, the nearest to the corner wins.
-fn best_offset(job: Job, plate: Plate, corner: Int) -> F64? {
+// Adds each tip where it cuts the most of what the earlier ones leave, while that's anything.
+fn add_greedily(job: Job, count: Int) -> List<Tip> {
+  var plate = job.drill([]), tips = List<Tip>()
+  while tips.size < count {
+    tip = best_tip(job, plate, tips.size, plate.tally().uncut) else break
+    job.turn(edit plate, [tip])
+    tips.push(tip)
+  }
+
+  tips
+}
+
+// An early tip was placed with no thought for the later ones, so this moves one tip at a time until
+// no move helps. Each move leaves fewer cells uncut, so it ends.
+fn reconsider(job: Job, edit tips: List<Tip>) {
+  var has_moved = tips.size > 1
+  while has_moved {
+    has_moved = false
+    for index in 0..tips.size {
+      others = job.drill(tips[..index] + tips[index + 1..])
+      if best_tip(job, others, index, uncut_after(job, others, tips[index])) is some(better) {
+        tips[index] = better
+        has_moved = true
+      }
+    }
+  }
+}
+
+// Returns the tip near this corner that leaves the least of the plate uncut, if that's fewer cells
+// than `to_beat`. Of equally good tips, the nearest to the corner wins.
+fn best_tip(job: Job, plate: Plate, corner: Int, to_beat: Int) -> Tip? {
   spacing = 180.0 / F64(job.rotor.corner_count() * angles_per_side)
-  var best: F64? = none, least_uncut = plate.tally().uncut
+  var best: Tip? = none, least_uncut = to_beat
   for index in 0..2 * angles_per_side {
     offset = spacing * F64(if index % 2 == 0 { -index / 2 } else { (index + 1) / 2 })
-    var tried = copy plate
-    job.turn(edit tried, [job.tip_near_corner(corner, offset)])
-    uncut = tried.tally().uncut
+    tip = job.tip_near_corner(corner, offset)
+    uncut = uncut_after(job, copy plate, tip)
     if uncut < least_uncut {
-      best = offset
+      best = tip
       least_uncut = uncut
     }
   }
 
   best
+}
+
+fn uncut_after(job: Job, take plate: Plate, tip: Tip) -> Int {
+  job.turn(edit plate, [tip])
+  plate.tally().uncut
 }

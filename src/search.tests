@@ -30,6 +30,13 @@ test "on rounded corners, tips do better at different angles" {
   expect found.plate.tally().uncut < given.plate.tally().uncut * 9 / 10
 }
 
+test "two tips straddle a rounded corner, though one alone is best on it" {
+  job = Job(Rotor(Polygon { sides: 4, side_length: 20.0 }, 30), 20.0, 200)
+  expect choose_tips(job, 1).map(tip => tip.degrees) == [0.0]
+  [first, second] = choose_tips(job, 2) else panic("there should be two tips")
+  expect first.degrees > 350.0 and 120.0 < second.degrees < 130.0
+}
+
 type FewSides = Int where 3 <= it <= 8
 
 test "a suggestion is no more tips, and none is ever seen outside the hole" (
