@@ -25,9 +25,20 @@ pub fn Polygon.side_angles(self) -> List<F64> {
   List.filled_by(@sides, side => tau * F64(side) / F64(@sides) - pi / 2.0)
 }
 
+// The corners in counterclockwise order, starting at the right end of the bottom side.
+pub fn Polygon.corners(self) -> List<Point> {
+  @side_angles().map(angle => direction(angle + pi / F64(@sides)).scale(@circumradius()))
+}
+
+// Returns the polygon with each side moved outward by this distance.
+pub fn Polygon.grown(self, distance: F64) -> Polygon {
+  Polygon { ..self, side_length: @side_length * (1.0 + distance / @inradius()) }
+}
+
 test "a square's measurements" {
   square = Polygon { sides: 4, side_length: 20.0 }
   expect square.inradius().is_near(10.0, 1e-12)
   expect square.circumradius().is_near(200.0.sqrt(), 1e-12)
   expect (direction(square.side_angles()[0]) - vec2(0.0, -1.0)).length() < 1e-12
+  expect (square.grown(2.0).corners()[0] - vec2(12.0, -12.0)).length() < 1e-12
 }

@@ -3,6 +3,7 @@ import io
 import system
 import ./geometry { Polygon, Sides }
 import ./job { Job }
+import ./picture { Panel }
 import ./plate { Resolution }
 import ./report
 import ./rotor { Rotor, Rounding }
@@ -13,6 +14,7 @@ type Length = F64 where 1.0 <= it <= 10_000.0, "must be from 1 to 10000 mm"
 
 // Shows how a rotor that turns inside a regular guide drills a hole with corners.
 data Options {
+  out: cli.File,  // where to save the animation, as SVG
   sides: Sides = 4,  // how many sides the guide has
   guide: Length = 20.0,  // the length of a side of the guide
   hole: Length?,  // the length of a side of the hole, if it's less than the guide's
@@ -22,6 +24,7 @@ data Options {
 }
 
 Options is cli.Cli {
+  out as "FILE"
   guide as "--guide MM"
   hole as "--hole MM"
   rounding as "--rounding PERCENT"
@@ -60,13 +63,19 @@ fn run(options: Options) {
   job = plan_job(options)
   given = Trial(job, choose_tips(job, options.tips))
   title = if options.tips.is_empty() { "Default tips" } else { "Your tips" }
-  advice = match search.suggest(job, given) {
-    some(found) => report.outcome(job, "Suggested tips", found.tips, found.plate)
-    none => "No safe tips were found that leave less uncut.\n"
+  suggestion = search.suggest(job, given)
+  var panels: List<Panel> = [Panel { title, trial: given }]
+  if suggestion is some(trial) { panels.push(Panel { title: "Suggested tips", trial }) }
+
+  io.save(options.out.path(), picture.draw(job, panels))
+
+  var sections: List<Text> = [report.setup(job)]
+  for panel in panels { sections.push(report.outcome(job, panel.title, panel.trial)) }
+  if suggestion is none {
+    sections.push("No safe tips were found that leave less uncut.\n")
   }
 
-  outcome = report.outcome(job, title, given.tips, given.plate)
-  io.write_stdout("{report.setup(job)}\n{outcome}\n{advice}")
+  io.write_stdout(sections.join("\n"))
 }
 
 fn main() -> u8 {

@@ -1,7 +1,9 @@
 // These tests run the real main on a simulated machine.
-import server/scenarios { CommandResult, run_command }
+import server/scenarios { CommandResult, read_file, run_command }
 
 fn with_tool(scene: fn()) { scenarios.run(main, autostart: false, scene) }
+
+fn drill(options: Str) -> CommandResult { run_command("out.svg {options}") }
 
 test "reports the classic square drill" with scenarios {
   stdout = """
@@ -20,13 +22,13 @@ test "reports the classic square drill" with scenarios {
     No safe tips were found that leave less uncut.
 
     """
-  with_tool(() => { expect run_command("") == CommandResult { stdout } })
+  with_tool(() => { expect drill("") == CommandResult { stdout } })
 }
 
 test "reports a tip that cuts outside, even by less than a cell" with scenarios {
   with_tool(() => {
-    expect run_command("--cells 40 --tip 3@0 --tip 13@0").stdout.contains("up to 1.453 mm past")
-    expect run_command("--cells 40 --tip 11.5471@0").stdout
+    expect drill("--cells 40 --tip 3@0 --tip 13@0").stdout.contains("up to 1.453 mm past")
+    expect drill("--cells 40 --tip 11.5471@0").stdout
       .contains("Outside: 0.000 mm², up to 0.001 mm past the hole")
   })
 }
@@ -34,10 +36,10 @@ test "reports a tip that cuts outside, even by less than a cell" with scenarios 
 test "suggested tips, typed back in, cut just what was promised" with scenarios {
   options = "--cells 60 " + each("--rounding 30", "--sides 5 --hole 17.3", "--sides 3 --guide 1")
   with_tool(() => {
-    first = run_command("{options} --tip 0.2@10 --tip 1@50").stdout
+    first = drill("{options} --tip 0.2@10 --tip 1@50").stdout
     promised = first.cut_text("Suggested tips: ").1 else panic("nothing was suggested")
     expect promised.ends_with("Outside: nothing\n")
-    expect run_command("{options} {promised.lines()[0]}").stdout.contains("Your tips: {promised}")
+    expect drill("{options} {promised.lines()[0]}").stdout.contains("Your tips: {promised}")
   })
 }
 
@@ -53,7 +55,23 @@ table Mistake | arguments: Str | message: Str {
 test "refuses options that can't work" with scenarios {
   mistake = each(Mistake.all)
   with_tool(() => {
-    expect run_command(mistake.arguments)
+    expect drill(mistake.arguments)
       == CommandResult { exit_code: 2, stderr: "squarehole: {mistake.message}\n" }
+    expect read_file("out.svg") is none
+  })
+}
+
+test "saves a picture with a panel for each set of tips" with scenarios {
+  with_tool(() => {
+    expect drill("--cells 40 --tip 8@30").exit_code == 0
+    saved = read_file("out.svg") else panic("there's no picture")
+    expect saved.contains(">Your tips<") and saved.contains(">Suggested tips<")
+  })
+}
+
+test "says when the picture can't be saved" with scenarios {
+  with_tool(() => {
+    stderr = "squarehole: \"missing/out.svg\": no such file or folder\n"
+    expect run_command("missing/out.svg --cells 10") == CommandResult { exit_code: 1, stderr }
   })
 }

@@ -2,7 +2,7 @@
 import ./job { Job }
 import ./motion
 import ./plate { Plate }
-import ./tip { Tip }
+import ./search { Trial }
 
 // Describes the guide, the rotor and the hole.
 pub fn setup(job: Job) -> Text {
@@ -19,14 +19,15 @@ pub fn setup(job: Job) -> Text {
 }
 
 // Describes what some tips cut.
-pub fn outcome(job: Job, title: Str, tips: [Tip], plate: Plate) -> Text {
+pub fn outcome(job: Job, title: Str, trial: Trial) -> Text {
+  plate = trial.plate
   tally = plate.tally()
   """
-    {title}: {tips.map(tip => "--tip {tip}").join(" ")}
+    {title}: {trial.tips.map(tip => "--tip {tip}").join(" ")}
       Cut:     {amount(plate, tally.cut)}, {tally.cut} cells
       Uncut:   {amount(plate, tally.uncut)}, {tally.uncut} cells
       Total:   {amount(plate, plate.starting_total)}, {plate.starting_total} cells
-      Outside: {damage(job, tips, plate) else "nothing"}
+      Outside: {damage(job, trial) else "nothing"}
 
     """
 }
@@ -42,11 +43,11 @@ pub fn amount(plate: Plate, cell_count: Int) -> Text {
 fn area(plate: Plate, cell_count: Int) -> Text { "{plate.area(cell_count).to_fixed(3)} mm²" }
 
 // Says what the tips cut outside the hole, if they cut anything there.
-pub fn damage(job: Job, tips: [Tip], plate: Plate) -> Text? {
-  worst = try tips.max_by(tip => job.overcut(tip))
+pub fn damage(job: Job, trial: Trial) -> Text? {
+  worst = try trial.tips.max_by(tip => job.overcut(tip))
   if not job.cuts_outside(worst) { return none }
 
   // Rounding up keeps a slight overcut from reading as none.
   depth = ((job.overcut(worst) - motion.tolerance) * 1000.0).ceil() / 1000.0
-  "{area(plate, plate.tally().gouged)}, up to {depth.to_fixed(3)} mm past the hole"
+  "{area(trial.plate, trial.plate.tally().gouged)}, up to {depth.to_fixed(3)} mm past the hole"
 }

@@ -2,5 +2,5 @@
 # Runs the built program, $PROGRAM, in an empty folder.
 set -eu
 
-"$PROGRAM" --sides 6 > report
+"$PROGRAM" out.svg --sides 6 > report
 grep -F '5 corners' report
