@@ -2,6 +2,7 @@
 import vectors { vec2 }
 import ./geometry { Point }
 import ./job { Job }
+import ./machine
 import ./material
 import ./report
 import ./search { Trial }
@@ -50,12 +51,21 @@ fn view(x: Int, y: Int, size: Int, window: Window, background: Str, drawing: Str
     """
 }
 
-fn draw_panel(panel: Panel, window: Window, timeline: Timeline) -> Text {
+fn draw_panel(job: Job, panel: Panel, window: Window, timeline: Timeline) -> Text {
   plate = panel.trial.plate
+  pixel = window.size / F64(panel_width)
+  scene = [
+    machine.guide_frame(job),
+    material.draw(plate, timeline),
+    machine.outlines(job, pixel),
+    machine.center_path(job, pixel),
+    machine.rotor(job, panel.trial.tips, pixel),
+    machine.contacts(job, pixel),
+  ].join("\n")
   """
     <text y="112" font-size="20" font-weight="bold">{panel.title}</text>
     <text x="{panel_width}" y="112" font-size="16" text-anchor="end">{report.amount(plate, plate.tally().uncut)} left uncut</text>
-    {view(0, 126, panel_width, window, plate_color, material.draw(plate, timeline))}
+    {view(0, 126, panel_width, window, plate_color, scene)}
     """
 }
 
@@ -70,7 +80,7 @@ pub fn draw(job: Job, panels: [Panel]) -> Text {
   var body = ""
   for index, panel in panels {
     x = margin + index * (panel_width + margin)
-    body.add("<g transform=\"translate({x})\">\n{draw_panel(panel, window, timeline)}\n</g>\n")
+    body.add("<g transform=\"translate({x})\">\n{draw_panel(job, panel, window, timeline)}\n</g>\n")
   }
 
   width = margin + panels.size * (panel_width + margin)

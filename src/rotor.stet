@@ -53,12 +53,15 @@ fn arc_radius(guide: Polygon, rounding: Rounding, step: Int) -> F64 {
 
 pub fn Rotor.corner_count(self) -> Int { @guide.sides - 1 }
 
-// How far the rotor extends from its center toward a wall that faces it from this angle.
-pub fn Rotor.extent(self, angle: F64) -> F64 {
+// The point of the outline that faces this angle, and so would touch a wall there.
+pub fn Rotor.point_facing(self, angle: F64) -> Point {
   index = (angle / tau * F64(@arcs.size)).floor().to_int() else panic("an angle is finite")
   arc = @arcs[index.floor_mod(@arcs.size)]
-  arc.center.dot(direction(angle)) + arc.radius
+  arc.center + direction(angle).scale(arc.radius)
 }
+
+// How far the rotor extends from its center toward a wall at this angle.
+pub fn Rotor.extent(self, angle: F64) -> F64 { @point_facing(angle).dot(direction(angle)) }
 
 // How far a point lies beyond the rotor's outline, which is negative if it's inside. That's also
 // the most by which it ever passes a wall that the rotor turns against.

@@ -18,6 +18,21 @@ pub fn pair(point: Point) -> Text { "{number(point.x)} {number(point.y)}" }
 // The path data of a closed outline through these points.
 pub fn outline(points: [Point]) -> Text { "M{points.map(point => pair(point)).join("L")}Z" }
 
+// Moves its parent element through these points, one for each frame, in every turn.
+pub fn follow(points: [Point]) -> Text {
+  values = points.map(point => pair(point)).join(";")
+  """
+    <animateTransform attributeName="transform" type="translate" values="{values}" dur="{seconds_per_turn}s" repeatCount="indefinite"/>
+    """
+}
+
+// Rotates its parent element steadily between two angles, in every turn.
+pub fn spin(from: F64, to: F64) -> Text {
+  """
+    <animateTransform attributeName="transform" type="rotate" from="{number(from.to_degrees())}" to="{number(to.to_degrees())}" dur="{seconds_per_turn}s" repeatCount="indefinite"/>
+    """
+}
+
 // The loop lasts whole turns, so that the rotor never jumps. When it starts over, so does the job,
 // on a fresh plate. A viewer that doesn't animate shows the finished hole.
 pub data Timeline { turns: Int }

@@ -1,0 +1,42 @@
+import vectors { vec2 }
+import ./geometry { Point, Polygon }
+
+fn square_job() -> Job {
+  Job(Rotor(Polygon { sides: 4, side_length: 20.0 }, 0), 20.0, 10)
+}
+
+// The points that the first animation in some markup moves through.
+fn followed(markup: Str) -> List<Point> {
+  rest = markup.cut_text("values=\"").1 else panic("nothing is animated")
+  rest.cut('"').0.split(';').map(value => {
+    [x, y] = value.words().filter_map(word => word.to_float()) else panic("{value} isn't a point")
+    vec2(x, y)
+  })
+}
+
+test "the Reuleaux triangle is drawn as arcs from corner to corner" {
+  path = rotor_outline(square_job().rotor)
+  expect path.starts_with("M11.54701 ")
+  expect path.count("A20 20 0 0 1 ") == 6
+  expect path.contains(" -5.7735 10A") and path.contains(" -5.7735 -10A")
+}
+
+test "the drawn rotor follows the solved path, and ends where it began" {
+  job = square_job()
+  markup = rotor(job, [], 0.05)
+  centers = followed(markup)
+  expect centers.size == 361 and centers[0] == centers[360]
+  for frame, center in centers {
+    expect (center - job.poses[4 * frame].center).length() < 1e-5
+  }
+
+  expect markup.contains("from=\"90\" to=\"-270\"")
+}
+
+test "each contact stays on its own side of the guide" {
+  rings = contacts(square_job(), 0.05).lines().filter(line => line.starts_with("<circle"))
+  expect rings.size == 4
+  for side, outward in [vec2(0.0, -1.0), vec2(1.0, 0.0), vec2(0.0, 1.0), vec2(-1.0, 0.0)] {
+    expect followed(rings[side]).all(point => point.dot(outward) == 10.0)
+  }
+}
