@@ -45,6 +45,8 @@ pub fn Job.is_safe(self, tip: Tip) -> Bool { @overcut(tip) <= -motion.tolerance 
 // is accepted from the machinist, though it isn't safe enough to suggest.
 pub fn Job.cuts_outside(self, tip: Tip) -> Bool { @overcut(tip) > motion.tolerance }
 
+pub fn Job.any_cuts_outside(self, tips: [Tip]) -> Bool { tips.any(tip => @cuts_outside(tip)) }
+
 // Returns the safe tip that's farthest out at this angle, in whole micrometers.
 pub fn Job.longest_safe_tip(self, degrees: F64) -> Tip {
   var safe = 0

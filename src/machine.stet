@@ -74,7 +74,7 @@ pub fn rotor(job: Job, tips: [Tip], pixel: F64) -> Text {
   """
     <g transform="translate({pair(start.center)})">{svg.follow(poses.map(pose => pose.center))}
     <g transform="rotate({number(start.heading.to_degrees())})">{svg.spin(start.heading, poses[svg.frames_per_turn].heading)}
-    <path fill="{rotor_color}" fill-opacity="0.28" stroke="{rotor_color}" stroke-width="{number(2.0 * pixel)}" stroke-linejoin="round" d="{rotor_outline(job.rotor)}"/>
+    <path fill="{rotor_color}" fill-opacity="0.2" stroke="{rotor_color}" stroke-width="{number(2.0 * pixel)}" stroke-linejoin="round" d="{rotor_outline(job.rotor)}"/>
     <g fill="{edge_color}" stroke="{edge_color}" stroke-width="{number(2.0 * pixel)}">{edges}</g>
     </g></g>
     """

@@ -40,7 +40,7 @@ pub fn amount(plate: Plate, cell_count: Int) -> Text {
   "{area(plate, cell_count)} ({hundredths / 100}.{(hundredths % 100).zero_pad(2)}%)"
 }
 
-fn area(plate: Plate, cell_count: Int) -> Text { "{plate.area(cell_count).to_fixed(3)} mm²" }
+pub fn area(plate: Plate, cell_count: Int) -> Text { "{plate.area(cell_count).to_fixed(3)} mm²" }
 
 // Says what the tips cut outside the hole, if they cut anything there.
 pub fn damage(job: Job, trial: Trial) -> Text? {

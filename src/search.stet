@@ -27,11 +27,10 @@ pub fn suggest(job: Job, given: Trial) -> Trial? {
   }
 
   claim if result is some(found) {
-    found.plate.tally().uncut < given.plate.tally().uncut
-      or given.tips.any(tip => job.cuts_outside(tip))
+    found.plate.tally().uncut < given.plate.tally().uncut or job.any_cuts_outside(given.tips)
   }
 
-  claim if given.tips.any(tip => job.cuts_outside(tip)) { result is not none }
+  claim if job.any_cuts_outside(given.tips) { result is not none }
 
   // On a tie, the machinist keeps her own angles.
   resized = Trial(job, given.tips.map(tip => job.longest_safe_tip(tip.degrees)))
@@ -43,8 +42,7 @@ pub fn suggest(job: Job, given: Trial) -> Trial? {
     panic("the search chose a tip that cuts outside the hole")
   }
 
-  is_better =
-    tally.uncut < given.plate.tally().uncut or given.tips.any(tip => job.cuts_outside(tip))
+  is_better = tally.uncut < given.plate.tally().uncut or job.any_cuts_outside(given.tips)
   if is_better { best } else { none }
 }
 

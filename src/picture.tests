@@ -1,0 +1,37 @@
+import xml
+import ./geometry { Polygon, Sides }
+import ./rotor { Rotor, Rounding }
+
+fn picture_of(sides: Sides, rounding: Rounding, tips: [Tip]) -> Text {
+  job = Job(Rotor(Polygon { sides, side_length: 20.0 }, rounding), 20.0, 20)
+  trial = Trial(job, tips)
+  draw(job, [Panel { title: "Left", trial }, Panel { title: "Right", trial }])
+}
+
+test "the picture is well-formed, and all its numbers are finite" {
+  markup =
+    picture_of(each(3, 4, 12), each(0, 100), [Tip { distance: each(0.0, 23.0), degrees: 0.0 }])
+  _ = xml.read_all(markup, xml.Limits {})
+  expect not markup.replace("indefinite", "").lower_ascii().contains("inf")
+  expect not markup.lower_ascii().contains("nan")
+}
+
+test "the legend gives each area" {
+  // A circle of 5 cells' radius holds 80 cell centers.
+  markup = picture_of(4, 100, [Tip { distance: 5.0, degrees: 0.0 }])
+  expect markup.contains(">Cut</text><text x=\"17\" y=\"29\">80.000 mm² (20.00%)<")
+  expect markup.contains(">Left uncut</text><text x=\"17\" y=\"29\">320.000 mm² (80.00%)<")
+  expect markup.contains("the hole</text><text x=\"17\" y=\"29\">nothing<")
+}
+
+test "each close-up shows its own panel's cells" {
+  markup = picture_of(4, 0, [Tip { distance: 5.0, degrees: 0.0 }])
+  id = each("cells0", "cells1")
+  expect markup.count("id=\"{id}\"") == 1 and markup.count("href=\"#{id}\"") == 1
+}
+
+test "the view holds a cut that goes past the guide" {
+  job = Job(Rotor(Polygon { sides: 4, side_length: 20.0 }, 100), 20.0, 10)
+  trial = Trial(job, [Tip { distance: 25.0, degrees: 0.0 }])
+  expect whole_window(job, [Panel { title: "", trial }]).size > 50.0
+}
