@@ -1,7 +1,7 @@
 // A rotor that's set up to drill a hole.
 import ./geometry { Polygon }
 import ./motion { Pose }
-import ./plate { Plate, Resolution }
+import ./plate { Plate, Resolution, only_loses_cells }
 import ./rotor { Rotor }
 import ./sweep { Edge }
 import ./tip { Tip }
@@ -85,6 +85,8 @@ pub fn Job.drill(self, tips: [Tip]) -> Plate {
 
 // Turns the rotor once, on a plate that has to cover all that the tips reach.
 pub fn Job.turn(self, edit plate: Plate, tips: [Tip]) {
+  claim only_loses_cells(old plate, plate)
+
   points = tips.map(tip => tip.point())
   for step in 1..@poses.size {
     before = @poses[step - 1]

@@ -24,13 +24,16 @@ pub type Plate {
   pub readonly starting_total: Size,
 }
   claim @cells.count(cell => cell.is_in_hole()) == @starting_total
-  claim every method {
-    @starting_total == old @starting_total
-      and @cells.size == old @cells.size
-      and every index, cell in old @cells {
-        if cell.is_removed() { @cells[index] == cell }
-      }
-  }
+  claim every method { only_loses_cells(old self, self) }
+
+// A removed cell never returns, or changes the step that removed it.
+pub spec fn only_loses_cells(before: Plate, after: Plate) -> Bool {
+  after.starting_total == before.starting_total
+    and after.cells.size == before.cells.size
+    and every index, cell in before.cells {
+      if cell is :cut(_) | :gouged(_) { after.cells[index] == cell }
+    }
+}
 
 // Makes a whole plate that covers the hole, and everything within `reach` of its center. A cell is
 // in the hole if its center is. The hole's cells are the same whatever the reach.

@@ -1,7 +1,7 @@
 // Removes the cells that a straight cutting edge passes over.
 import arrays
 import ./geometry { Point }
-import ./plate { Plate }
+import ./plate { Plate, only_loses_cells }
 
 pub data Edge { root: Point, tip: Point }
 
@@ -10,6 +10,8 @@ pub data Edge { root: Point, tip: Point }
 // That's the inside of the quadrilateral between them, by the even-odd rule. It's often a bow tie,
 // since the rotor's center circles against its turn, and two triangles would then cover too much.
 pub fn sweep(edit plate: Plate, before: Edge, after: Edge, step: u16) {
+  claim only_loses_cells(old plate, plate)
+
   corners = arrays.map([before.root, before.tip, after.tip, after.root], at => plate.to_grid(at))
   lowest = min(min(corners[0].y, corners[1].y), min(corners[2].y, corners[3].y))
   highest = max(max(corners[0].y, corners[1].y), max(corners[2].y, corners[3].y))
