@@ -1,6 +1,28 @@
 #!/bin/sh
-# Runs the built program, $PROGRAM, in an empty folder.
+# Runs the built program, $PROGRAM, in an empty folder, up to the largest sizes that it takes.
 set -eu
 
-"$PROGRAM" out.svg --sides 6 > report
-grep -F '5 corners' report
+# Drills with these options, and checks that the picture is whole, that the cells add up, and that
+# the last tips in the report stay inside the hole.
+drill() {
+  echo "$*"
+  rm -f out.svg
+  "$PROGRAM" out.svg "$@" > report
+  tail -n 1 out.svg | grep -qx '</svg>'
+  awk '
+    $1 == "Cut:" { cut = $(NF - 1) }
+    $1 == "Uncut:" { uncut = $(NF - 1) }
+    $1 == "Total:" { totals += 1; if (cut + uncut != $(NF - 1)) wrong = 1 }
+    END { exit wrong || totals == 0 }
+  ' report
+  grep 'Outside:' report | tail -n 1 | grep -q 'nothing'
+}
+
+# The Reuleaux triangle is known to miss 1.23% of its square.
+drill --cells 1000
+grep -q 'Uncut: .*(1.23%)' report
+
+# The most sides, and then the widest plate.
+drill --sides 64 --guide 10000 --cells 1000
+drill --sides 3 --guide 1 --cells 1000 --tip 2@0
+grep -q 'mm past the hole' report
