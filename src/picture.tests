@@ -1,4 +1,3 @@
-import xml
 import ./geometry { Polygon, Sides }
 import ./rotor { Rotor, Rounding }
 
@@ -8,10 +7,28 @@ fn picture_of(sides: Sides, rounding: Rounding, tips: [Tip]) -> Text {
   draw(job, [Panel { title: "Left", trial }, Panel { title: "Right", trial }])
 }
 
+// Whether the tags nest, their quotes pair up, and there's nothing that XML would want escaped.
+fn is_well_formed(markup: Str) -> Bool {
+  var open = List<Text>()
+  for piece in markup.split('<').list()[1..] {
+    (tag, some(_)) = piece.cut('>') else return false
+    if tag.count("\"") % 2 != 0 { return false }
+    if tag.strip_prefix("/") is some(name) {
+      if open.pop() != "{name}" { return false }
+    } else if not tag.ends_with("/") {
+      open.push(tag.cut(' ').0)
+    }
+  }
+
+  open.is_empty() and not markup.contains("&")
+}
+
+expect not is_well_formed(each("<g><a></g></a>", "<g>", "<g x=\"1/>", "<g"))
+
 test "the picture is well-formed, and all its numbers are finite" {
   markup =
     picture_of(each(3, 4, 12), each(0, 100), [Tip { distance: each(0.0, 23.0), degrees: 0.0 }])
-  _ = xml.read_all(markup, xml.Limits {})
+  expect is_well_formed(markup)
   expect not markup.replace("indefinite", "").lower_ascii().contains("inf")
   expect not markup.lower_ascii().contains("nan")
 }

@@ -1,5 +1,4 @@
 // Removes the cells that a straight cutting edge passes over.
-import arrays
 import ./geometry { Point }
 import ./plate { Plate, only_loses_cells }
 
@@ -12,7 +11,12 @@ pub data Edge { root: Point, tip: Point }
 pub fn sweep(edit plate: Plate, before: Edge, after: Edge, step: u16) {
   claim only_loses_cells(old plate, plate)
 
-  corners = arrays.map([before.root, before.tip, after.tip, after.root], at => plate.to_grid(at))
+  corners = [
+    plate.to_grid(before.root),
+    plate.to_grid(before.tip),
+    plate.to_grid(after.tip),
+    plate.to_grid(after.root),
+  ]
   lowest = min(min(corners[0].y, corners[1].y), min(corners[2].y, corners[3].y))
   highest = max(max(corners[0].y, corners[1].y), max(corners[2].y, corners[3].y))
   for row in next_center(lowest)..next_center(highest) {
