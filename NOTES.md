@@ -1,13 +1,7 @@
 # Notes
 
 ## Open questions about the spec
-- **What does a tip cut?** A point cuts no area. Here each tip is the outer end of a straight
-  cutting edge that starts at the rotor's center, like the lip of a twist drill. The rotor itself
-  only steers, and cuts nothing.
-- **What is "the requested hole"?** It has the guide's shape and center. It's as large as the guide
-  unless the machinist asks for a smaller one.
-- **How rounded is the rotor?** Its sides are always arcs. Its corners are sharp unless she asks to
-  round them too, since sharp ones leave the least uncut.
+None.
 
 ## Rules that must always hold
 1. The rotor touches every side of the guide and crosses none, within 0.000001 mm, all the way round.
@@ -16,8 +10,15 @@
 4. A suggested tip, typed in just as it's printed, never cuts outside the requested hole.
 5. A suggestion leaves less uncut than my tips do, unless mine cut outside the hole.
 6. The picture shows the very cells that the report counts.
+7. After a whole turn, no cell that a cutting edge has passed over is still there, inside the hole or
+   outside it.
+8. A tip cuts the same cells at 0, 360 and -360 degrees.
 
 ## Other rules
+- A tip is the outer end of a straight cutting edge from the rotor's center. The rotor itself only
+  steers, and cuts nothing.
+- The requested hole has the guide's shape and center, and may be smaller.
+- The rotor's sides are arcs, and its corners are sharp unless I ask for rounding.
 - The rotor starts with its first corner up, and turns clockwise. The guide stands on a side.
 - A cell belongs to the hole if its center does, and is removed when an edge crosses its center.
 - Tips that cut outside the hole are still drilled. That area is drawn in red and reported apart, and
