@@ -25,6 +25,155 @@ test "reports the classic square drill" with scenarios {
   with_tool(() => { expect drill("") == CommandResult { stdout } })
 }
 
+test "one tip leaves only the corners, whichever corner it's on" with scenarios {
+  degrees = each(0, 120, 360, -360)
+  stdout = """
+    Guide:   4 sides of 20 mm
+    Rotor:   3 corners, 11.547 mm from its center
+    Fit:     touches every side and crosses none, within 0.000001 mm
+    Center:  wanders up to 1.631 mm from the middle
+    Hole:    4 sides of 20 mm
+
+    Your tips: --tip 11.547@{degrees}
+      Cut:     395.138 mm² (98.78%), 10077 cells
+      Uncut:   4.862 mm² (1.22%), 124 cells
+      Total:   400.000 mm² (100.00%), 10201 cells
+      Outside: nothing
+
+    No safe tips were found that leave less uncut.
+
+    """
+  with_tool(() => {
+    expect drill("--cells 101 --tip 11.547@{degrees}") == CommandResult { stdout }
+  })
+}
+
+test "a tip that overshoots the square leaves nothing uncut" with scenarios {
+  stdout = """
+    Guide:   4 sides of 20 mm
+    Rotor:   3 corners, 11.547 mm from its center
+    Fit:     touches every side and crosses none, within 0.000001 mm
+    Center:  wanders up to 1.631 mm from the middle
+    Hole:    4 sides of 20 mm
+
+    Your tips: --tip 13@0
+      Cut:     400.000 mm² (100.00%), 625 cells
+      Uncut:   0.000 mm² (0.00%), 0 cells
+      Total:   400.000 mm² (100.00%), 625 cells
+      Outside: 117.760 mm², up to 1.453 mm past the hole
+
+    Suggested tips: --tip 11.547@0
+      Cut:     397.440 mm² (99.36%), 621 cells
+      Uncut:   2.560 mm² (0.64%), 4 cells
+      Total:   400.000 mm² (100.00%), 625 cells
+      Outside: nothing
+
+    """
+  with_tool(() => {
+    expect drill("--cells 25 --tip 13@0") == CommandResult { stdout }
+  })
+}
+
+test "tips that leave as little as any aren't moved" with scenarios {
+  stdout = """
+    Guide:   4 sides of 20 mm
+    Rotor:   3 corners, 11.547 mm from its center
+    Fit:     touches every side and crosses none, within 0.000001 mm
+    Center:  wanders up to 1.631 mm from the middle
+    Hole:    4 sides of 20 mm
+
+    Your tips: --tip 11.547@0 --tip 5@90
+      Cut:     397.440 mm² (99.36%), 621 cells
+      Uncut:   2.560 mm² (0.64%), 4 cells
+      Total:   400.000 mm² (100.00%), 625 cells
+      Outside: nothing
+
+    No safe tips were found that leave less uncut.
+
+    """
+  with_tool(() => {
+    expect drill("--cells 25 --tip 11.547@0 --tip 5@90") == CommandResult { stdout }
+  })
+}
+
+test "a tip that overshoots a smaller hexagon leaves nothing uncut" with scenarios {
+  stdout = """
+    Guide:   6 sides of 20 mm
+    Rotor:   5 corners, 18.112 mm from its center
+    Fit:     touches every side and crosses none, within 0.000001 mm
+    Center:  wanders up to 0.799 mm from the middle
+    Hole:    6 sides of 18 mm
+
+    Your tips: --tip 17.5@0
+      Cut:     843.458 mm² (100.00%), 1063 cells
+      Uncut:   0.000 mm² (0.00%), 0 cells
+      Total:   843.458 mm² (100.00%), 1063 cells
+      Outside: 103.151 mm², up to 1.134 mm past the hole
+
+    Suggested tips: --tip 16.336@0
+      Cut:     829.176 mm² (98.31%), 1045 cells
+      Uncut:   14.282 mm² (1.69%), 18 cells
+      Total:   843.458 mm² (100.00%), 1063 cells
+      Outside: nothing
+
+    """
+  with_tool(() => {
+    expect drill("--sides 6 --hole 18 --tip 17.5@0 --cells 35") == CommandResult { stdout }
+  })
+}
+
+test "a round rotor leaves nothing on the diagonal where its edge starts" with scenarios {
+  stdout = """
+    Guide:   4 sides of 20 mm
+    Rotor:   3 corners, 10.000 mm from its center
+    Fit:     touches every side and crosses none, within 0.000001 mm
+    Center:  wanders up to 0.000 mm from the middle
+    Hole:    4 sides of 20 mm
+
+    Your tips: --tip 15@45
+      Cut:     400.000 mm² (100.00%), 1600 cells
+      Uncut:   0.000 mm² (0.00%), 0 cells
+      Total:   400.000 mm² (100.00%), 1600 cells
+      Outside: 307.000 mm², up to 5.000 mm past the hole
+
+    Suggested tips: --tip 9.999@45
+      Cut:     316.000 mm² (79.00%), 1264 cells
+      Uncut:   84.000 mm² (21.00%), 336 cells
+      Total:   400.000 mm² (100.00%), 1600 cells
+      Outside: nothing
+
+    """
+  with_tool(() => {
+    expect drill("--rounding 100 --cells 40 --tip 15@45") == CommandResult { stdout }
+  })
+}
+
+test "a short tip in a triangle cuts all that it passes over" with scenarios {
+  stdout = """
+    Guide:   3 sides of 20 mm
+    Rotor:   2 corners, 8.660 mm from its center
+    Fit:     touches every side and crosses none, within 0.000001 mm
+    Center:  wanders up to 3.453 mm from the middle
+    Hole:    3 sides of 20 mm
+
+    Your tips: --tip 4@0
+      Cut:     69.551 mm² (40.14%), 639 cells
+      Uncut:   103.728 mm² (59.86%), 953 cells
+      Total:   173.279 mm² (100.00%), 1592 cells
+      Outside: nothing
+
+    Suggested tips: --tip 8.66@0
+      Cut:     173.279 mm² (100.00%), 1592 cells
+      Uncut:   0.000 mm² (0.00%), 0 cells
+      Total:   173.279 mm² (100.00%), 1592 cells
+      Outside: nothing
+
+    """
+  with_tool(() => {
+    expect drill("--sides 3 --cells 35 --tip 4@0") == CommandResult { stdout }
+  })
+}
+
 test "reports a tip that cuts outside, even by less than a cell" with scenarios {
   with_tool(() => {
     expect drill("--cells 40 --tip 3@0 --tip 13@0").stdout.contains("up to 1.453 mm past")
