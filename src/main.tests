@@ -174,6 +174,14 @@ test "a short tip in a triangle cuts all that it passes over" with scenarios {
   })
 }
 
+test "a tip cuts the cells whose centers are exactly on its path" with scenarios {
+  // A circle of 5 cells' radius holds 81 cell centers, and 12 of them are on its rim.
+  with_tool(() => {
+    expect drill("--rounding 100 --cells 25 --tip 4@{each(0, 10)}").stdout
+      .contains("Cut:     51.840 mm² (12.96%), 81 cells")
+  })
+}
+
 test "reports a tip that cuts outside, even by less than a cell" with scenarios {
   with_tool(() => {
     expect drill("--cells 40 --tip 3@0 --tip 13@0").stdout.contains("up to 1.453 mm past")

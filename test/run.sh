@@ -18,9 +18,10 @@ drill() {
   grep 'Outside:' report | tail -n 1 | grep -q 'nothing'
 }
 
-# The Reuleaux triangle is known to miss 1.23% of its square.
+# The Reuleaux triangle is known to miss 1.23% of its square. The count is from a brute-force model,
+# and is 8 more if the tips go straight from step to step.
 drill --cells 1000
-grep -q 'Uncut: .*(1.23%)' report
+grep -q 'Uncut: .*(1.23%), 12296 cells' report
 
 # The most sides, and then the widest plate.
 drill --sides 64 --guide 10000 --cells 1000
