@@ -1,6 +1,7 @@
 import math { pi }
 import vectors { vec2 }
 import ./geometry { Point, Sides }
+import ./plate { Cell }
 import ./rotor { Rounding }
 
 fn job_for(sides: Sides, rounding: Rounding, resolution: Resolution) -> Job {
@@ -35,13 +36,14 @@ test "three tips finish in a third of a turn" {
 }
 
 // A slow model, which watches one point from the rotor's own point of view. The point is cut if it
-// passes from one side of the cutting edge to the other, between the center and the tip. This
-// returns by how much it does at best, in millimeters, which is negative for a miss.
+// is on the cutting edge, or passes from one side to the other, between the center and the tip.
+// This returns by how much it does at best, in millimeters, which is negative for a miss.
 fn deepest_pass(job: Job, tip: Tip, point: Point) -> F64 {
   var deepest = -F64.infinity(), previous: Point? = none
   for pose in job.poses {
     angle = -pose.heading - tip.degrees.to_radians()
     seen = (point - pose.center).rotate(vec2(angle.cos(), angle.sin()))
+    if seen.y.abs() < 1e-9 { deepest = max(deepest, min(seen.x, tip.distance - seen.x)) }
     if previous is some(last) and (last.y < 0.0) != (seen.y < 0.0) {
       along = last.x + (seen.x - last.x) * last.y / (last.y - seen.y)
       deepest = max(deepest, min(along, tip.distance - along))
@@ -55,25 +57,110 @@ fn deepest_pass(job: Job, tip: Tip, point: Point) -> F64 {
 
 type FewSides = Int where 3 <= it <= 7
 
+type FewCells = Int where 10 <= it <= 13
+
+// Where each cell's center is, in the order of the plate's cells.
+fn centers(plate: Plate) -> List<Point> {
+  middle = F64(plate.width - 1) / 2.0
+  List.filled_by(plate.cells.size, index => {
+    vec2(F64(index % plate.width) - middle, F64(index / plate.width) - middle)
+      .scale(plate.cell_size)
+  })
+}
+
+// At a multiple of 45 degrees, an edge can start along a whole line of cells' centers.
 test "the cut matches a model that follows each cell" (
   sides: FewSides,
   rounding: Rounding,
+  resolution: FewCells,
   tenths: u8,
   degrees: u8,
 ) {
-  job = job_for(sides, rounding, 10)
-  tip = Tip { distance: F64(tenths) / 10.0, degrees: F64(degrees) }
+  job = job_for(sides, rounding, resolution)
+  tip = Tip { distance: F64(tenths) / 10.0, degrees: each(F64(degrees), 45.0 * F64(degrees % 8)) }
+
   plate = job.drill([tip])
-  middle = F64(plate.width - 1) / 2.0
+  for index, center in centers(plate) {
+    depth = deepest_pass(job, tip, center)
 
-  // A stride keeps this quick, and the inputs move it over different cells.
-  for index in Int(degrees) % 11..plate.cells.size by 11 {
-    offset = vec2(F64(index % plate.width) - middle, F64(index / plate.width) - middle)
-    depth = deepest_pass(job, tip, offset.scale(plate.cell_size))
-
-    // The two ways of filling in between steps differ by less than this.
+    // The model fills in between steps with straight lines, which are off by less than this.
     if depth.abs() > 0.001 { expect plate.cells[index].is_removed() == (depth > 0.0) }
   }
+}
+
+// Returns the tip that's exactly over this point after some share of a turn. It puts the rotor's
+// center where the pushes of all the sides balance, and doesn't use the job's poses.
+fn tip_over(rotor: Rotor, point: Point, turns: F64) -> Tip {
+  heading = pi / 2.0 - 2.0 * pi * turns
+  var offset = point
+  for angle in rotor.guide.side_angles() {
+    push = 2.0 * rotor.extent(angle - heading) / F64(rotor.guide.sides)
+    offset += vec2(angle.cos(), angle.sin()).scale(push)
+  }
+
+  degrees = (offset.y.atan2(offset.x) - heading).to_degrees().floor_mod(360.0)
+  Tip { distance: offset.length(), degrees }
+}
+
+fn cell_at(plate: Plate, point: Point) -> Cell {
+  index = centers(plate).find_min_by(center => (center - point).length())
+  plate.cells[index else panic("a plate has cells")]
+}
+
+// Chance seldom puts an edge exactly on a cell, so this draws the cell and the moment, and aims.
+test "a cell is gone by the time that an edge has been over it" (
+  sides: Sides,
+  rounding: Rounding,
+  resolution: FewCells,
+  cell: u16,
+  moment: u16,
+) {
+  side_length = each(1.0, 10_000.0)
+  job = Job(Rotor(Polygon { sides, side_length }, rounding), side_length, resolution)
+  points = centers(job.drill([]))
+  point = points[Int(cell) % points.size]
+  turns = each(0.0, F64(moment) / 65535.0)
+  aimed = tip_over(job.rotor, point, turns)
+
+  // The cell is under the tip itself, or under the edge behind it. An edge needs some length, even
+  // for the cell that a round rotor turns on.
+  tip = Tip { ..aimed, distance: max(aimed.distance, 1e-12) + side_length * each(0.0, 0.3) }
+  match cell_at(job.drill([tip]), point) {
+    :cut(step) | :gouged(step) => expect F64(step) <= turns * 1440.0 + 1.0
+    :uncut | :surround => panic("--tip {tip} leaves the cell at {point}")
+  }
+}
+
+test "a round rotor cuts the cells within its tip's circle, and no others" (
+  sides: FewSides,
+  resolution: FewCells,
+  cell: u16,
+  degrees: u8,
+) {
+  job = job_for(sides, 100, resolution)
+  points = centers(job.drill([]))
+  radius = points[Int(cell) % points.size].length()
+  distance = radius + each(0.0, -0.000001)
+  if distance <= 0.0 { return }
+
+  plate = job.drill([Tip { distance, degrees: F64(degrees) }])
+  for index, center in centers(plate) {
+    expect plate.cells[index].is_removed() == (center.length() < distance + 1e-9)
+  }
+}
+
+test "a tip cuts the same cells, at the same steps, a whole turn of degrees away" (
+  sides: FewSides,
+  rounding: Rounding,
+  resolution: FewCells,
+  tenths: u8,
+  degrees: u8,
+) {
+  job = job_for(sides, rounding, resolution)
+  distance = F64(tenths) / 10.0
+  (one, other) = each((0.0, 360.0), (0.0, -360.0), (F64(degrees), F64(degrees) - 360.0))
+  expect job.drill([Tip { distance, degrees: one }]).cells
+    == job.drill([Tip { distance, degrees: other }]).cells
 }
 
 // How far the tip gets past the hole's sides, by looking at each step.
