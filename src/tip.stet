@@ -20,8 +20,11 @@ pub Tip is Shown, FromText {
   }
 }
 
+// In radians. Degrees that differ by a whole turn give the same angle, to the last bit.
+pub fn Tip.angle(self) -> F64 { @degrees.floor_mod(360.0).to_radians() }
+
 // The tip's position in the rotor's own coordinates.
-pub fn Tip.point(self) -> Point { direction(@degrees.to_radians()).scale(@distance) }
+pub fn Tip.point(self) -> Point { direction(@angle()).scale(@distance) }
 
 test "a tip reads back as it's printed" (micrometers: u32, millidegrees: u32) {
   tip = Tip { distance: F64(micrometers) / 1000.0, degrees: F64(millidegrees % 360_000) / 1000.0 }
