@@ -20,10 +20,10 @@ pub fn Polygon.inradius(self) -> F64 { @side_length / (2.0 * (pi / F64(@sides)).
 // The distance from the center to a corner.
 pub fn Polygon.circumradius(self) -> F64 { @side_length / (2.0 * (pi / F64(@sides)).sin()) }
 
-// The angle at which each side faces outward, starting with the bottom one.
-pub fn Polygon.side_angles(self) -> List<F64> {
-  List.filled_by(@sides, side => tau * F64(side) / F64(@sides) - pi / 2.0)
-}
+// The angle at which a side faces outward. They're counted counterclockwise from the bottom one.
+pub fn Polygon.side_angle(self, side: Int) -> F64 { tau * F64(side) / F64(@sides) - pi / 2.0 }
+
+pub fn Polygon.side_angles(self) -> List<F64> { List.filled_by(@sides, side => @side_angle(side)) }
 
 // The corners in counterclockwise order, starting at the right end of the bottom side.
 pub fn Polygon.corners(self) -> List<Point> {

@@ -17,7 +17,7 @@ pub data Pose { center: Point, heading: F64 }
 pub fn Pose.place(self, point: Point) -> Point { @center + point.rotate(direction(@heading)) }
 
 // The rotor starts with its first corner up, and turns clockwise, as a drill does.
-fn heading_at(step: Int) -> F64 { pi / 2.0 - tau * F64(step) / F64(steps_per_turn) }
+fn heading_at(moment: F64) -> F64 { pi / 2.0 - tau * moment / F64(steps_per_turn) }
 
 // Returns the gap between the rotor and each side, which is negative where it crosses one.
 fn gaps(rotor: Rotor, pose: Pose) -> List<F64> {
@@ -27,17 +27,18 @@ fn gaps(rotor: Rotor, pose: Pose) -> List<F64> {
   })
 }
 
-// Each side gives an equation for the center, and this is their least-squares solution. It's this
-// simple because the sides face evenly in all directions.
+// Touching two sides fixes the center, and the rotor's shape then makes it touch the rest. These
+// are the bottom side and the one most nearly square to it, which keeps rounding small.
 fn solve_pose(rotor: Rotor, heading: F64) -> Pose {
-  centered_gaps = gaps(rotor, Pose { center: vec2(0.0, 0.0), heading })
-  var pull = vec2(0.0, 0.0)
-  for side, angle in rotor.guide.side_angles() {
-    pull += direction(angle).scale(centered_gaps[side])
-  }
-
-  Pose { center: pull.scale(2.0 / F64(rotor.guide.sides)), heading }
+  inradius = rotor.guide.inradius()
+  y = rotor.extent(rotor.guide.side_angle(0) - heading) - inradius
+  angle = rotor.guide.side_angle((rotor.guide.sides + 2) / 4)
+  x = (inradius - rotor.extent(angle - heading) - y * angle.sin()) / angle.cos()
+  Pose { center: vec2(x, y), heading }
 }
+
+// Returns the rotor's pose at any moment, which is counted in steps from the start of the turn.
+pub fn pose_at(rotor: Rotor, moment: F64) -> Pose { solve_pose(rotor, heading_at(moment)) }
 
 fn is_snug(rotor: Rotor, pose: Pose) -> Bool {
   gaps(rotor, pose).all(gap => -tolerance <= gap <= tolerance)
@@ -48,7 +49,7 @@ pub fn solve_turn(rotor: Rotor) -> List<Pose> {
   claim result.size == steps_per_turn + 1
   claim every pose in result { is_snug(rotor, pose) }
 
-  poses = List.filled_by(steps_per_turn + 1, step => solve_pose(rotor, heading_at(step)))
+  poses = List.filled_by(steps_per_turn + 1, step => pose_at(rotor, F64(step)))
   if not poses.all(pose => is_snug(rotor, pose)) { panic("the rotor doesn't fit its guide") }
   poses
 }

@@ -48,6 +48,13 @@ test "every guide has a snug turn, even the largest" {
   expect (poses[0].center - poses[steps_per_turn].center).length() <= tolerance
 }
 
+test "between two steps, the rotor has turned part of the way and is still snug" {
+  rotor = Rotor.new(Polygon { sides: each(3, 4, 5, 64), side_length: 10_000.0 }, each(0, 40))
+  pose = pose_at(rotor, 100.4)
+  expect pose.heading.to_degrees().is_near(90.0 - 25.1, 1e-9)
+  expect is_snug(rotor, pose)
+}
+
 test "a rotor that's off its path isn't snug" {
   rotor = Rotor.new(square, 0)
   pose = solve_pose(rotor, 0.3)
