@@ -1,9 +1,9 @@
 // A rotor that's set up to drill a hole.
-import ./geometry { Polygon }
+import ./geometry { Polygon, direction }
 import ./motion { Pose }
 import ./plate { Plate, Resolution, only_loses_cells }
 import ./rotor { Rotor }
-import ./sweep { Edge }
+import ./sweep { Edge, Stroke }
 import ./tip { Tip }
 
 pub type Job {
@@ -76,9 +76,7 @@ pub fn Job.corner_tips(self) -> List<Tip> {
 
 // Returns the plate after one whole turn, which is all that these tips will ever cut.
 pub fn Job.drill(self, tips: [Tip]) -> Plate {
-  var reach = 0.0
-  for tip in tips { reach = max(reach, tip.distance) }
-  var plate = Plate.new(@hole, @resolution, reach + motion.wander(@poses))
+  var plate = Plate.new(@hole, @resolution, longest_edge(tips) + motion.wander(@poses))
   @turn(edit plate, tips)
   plate
 }
@@ -87,13 +85,29 @@ pub fn Job.drill(self, tips: [Tip]) -> Plate {
 pub fn Job.turn(self, edit plate: Plate, tips: [Tip]) {
   claim only_loses_cells(old plate, plate)
 
-  points = tips.map(tip => tip.point())
+  // A tip at the rotor's center has no edge.
+  cutting = tips.filter(tip => tip.distance > 0.0)
+  bend = motion.bend(@poses, longest_edge(tips))
+  var edges = cutting.map(tip => edge_of(tip, @poses[0], 0.0))
   for step in 1..@poses.size {
-    before = @poses[step - 1]
-    after = @poses[step]
-    for point in points {
-      from = Edge { root: before.center, tip: before.place(point) }
-      sweep.sweep(edit plate, from, Edge { root: after.center, tip: after.place(point) }, u16(step))
+    for index, tip in cutting {
+      stroke = Stroke { before: edges[index], after: edge_of(tip, @poses[step], F64(step)), bend }
+      sweep.sweep(edit plate, stroke, u16(step), moment => {
+        edge_of(tip, motion.pose_at(@rotor, moment), moment)
+      })
+
+      edges[index] = stroke.after
     }
   }
+}
+
+fn longest_edge(tips: [Tip]) -> F64 {
+  var longest = 0.0
+  for tip in tips { longest = max(longest, tip.distance) }
+  longest
+}
+
+fn edge_of(tip: Tip, pose: Pose, moment: F64) -> Edge {
+  along = direction(pose.heading + tip.angle())
+  Edge { moment, root: pose.center, along, length: tip.distance }
 }

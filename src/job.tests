@@ -28,6 +28,12 @@ test "a round rotor cuts a circle, even past the guide" {
   expect plate.area(tally.cut + tally.gouged).is_near(circle, circle / 100.0)
 }
 
+test "the shortest edge cuts the cell that a round rotor turns on, and no edge cuts none" {
+  job = job_for(each(3, 4, 64), 100, 11)
+  expect job.drill([Tip { distance: 0.000001, degrees: 0.0 }]).tally().cut == 1
+  expect job.drill([Tip { distance: 0.0, degrees: 0.0 }]).tally().cut == 0
+}
+
 test "three tips finish in a third of a turn" {
   tips = [0.0, 120.0, 240.0].map(degrees => Tip { distance: 11.5, degrees })
   for cell in job_for(4, 0, 40).drill(tips).cells {

@@ -60,3 +60,21 @@ pub fn wander(poses: [Pose]) -> F64 {
   for pose in poses { farthest = max(farthest, pose.center.length()) }
   farthest
 }
+
+// Bounds the acceleration, in millimeters per step squared, of any point within `radius` of the
+// rotor's center. That goes for a point of the rotor, and for one of the plate as the rotor sees
+// it.
+pub fn bend(poses: [Pose], radius: F64) -> F64 {
+  var speed = 0.0, swerve = 0.0
+  for step in 2..poses.size {
+    earlier = poses[step - 1].center - poses[step - 2].center
+    later = poses[step].center - poses[step - 1].center
+    speed = max(speed, later.length())
+    swerve = max(swerve, (later - earlier).length())
+  }
+
+  // These are the centrifugal and Coriolis accelerations, and the center's own. Doubling them
+  // allows for what happens between the steps.
+  spin = tau / F64(steps_per_turn)
+  2.0 * (radius * spin * spin + 2.0 * speed * spin + swerve)
+}

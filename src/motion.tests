@@ -55,6 +55,27 @@ test "between two steps, the rotor has turned part of the way and is still snug"
   expect is_snug(rotor, pose)
 }
 
+// The sweep relies on this bound to know which cells an edge can't have reached between two poses.
+test "no point is bent from its course by more than the bound" (
+  sides: Sides,
+  rounding: Rounding,
+  spot: (i8, i8),
+  turned: u16,
+) {
+  rotor = Rotor.new(Polygon { sides, side_length: 20.0 }, rounding)
+  point = vec2(F64(spot.0), F64(spot.1)).scale(rotor.guide.inradius() / 50.0)
+  bound = bend(solve_turn(rotor), point.length())
+  poses = [-0.1, 0.0, 0.1].map(offset => pose_at(rotor, F64(turned) / 45.5 + offset))
+  on_plate = poses[1].place(point)
+  path = each(
+    poses.map(pose => pose.place(point)),
+    poses.map(pose => (on_plate - pose.center).rotate(direction(-pose.heading))),
+  )
+
+  // The last term is for rounding, which is all that moves a round rotor's center.
+  expect (path[0] - path[1].scale(2.0) + path[2]).length() <= bound * 0.1 * 0.1 + 1e-11
+}
+
 test "a rotor that's off its path isn't snug" {
   rotor = Rotor.new(square, 0)
   pose = solve_pose(rotor, 0.3)

@@ -46,7 +46,7 @@ pub fn Plate.new(hole: Polygon, resolution: Resolution, reach: F64) -> Plate {
   width = resolution + 2 * (margin.ceil().to_int() else panic("a reach is finite"))
   normals = hole.side_angles().map(angle => direction(angle))
   cells: List<Cell> = List.filled_by(width * width, index => {
-    center = cell_center(width, cell_size, index)
+    center = cell_center(width, cell_size, index / width, index % width)
     if normals.all(normal => center.dot(normal) <= inradius) { :uncut } else { :surround }
   })
 
@@ -54,9 +54,14 @@ pub fn Plate.new(hole: Polygon, resolution: Resolution, reach: F64) -> Plate {
   Plate { width, cell_size, cells, starting_total }
 }
 
-fn cell_center(width: Int, cell_size: F64, index: Int) -> Point {
+fn cell_center(width: Int, cell_size: F64, row: Int, column: Int) -> Point {
   middle = F64(width - 1) / 2.0
-  vec2(F64(index % width) - middle, F64(index / width) - middle).scale(cell_size)
+  vec2(F64(column) - middle, F64(row) - middle).scale(cell_size)
+}
+
+// Where a cell's center is, in millimeters.
+pub fn Plate.center(self, row: Size, column: Size) -> Point {
+  cell_center(@width, @cell_size, row, column)
 }
 
 // Converts a point to the grid's units, in which a cell's center is at (column, row).
@@ -67,17 +72,15 @@ pub fn Plate.to_grid(self, point: Point) -> Point {
 // The area of this many cells, in square millimeters.
 pub fn Plate.area(self, cell_count: Int) -> F64 { F64(cell_count) * @cell_size * @cell_size }
 
-// Removes the cells of a row from column `first` up to, but not including, column `end`.
-pub fn Plate.remove_run(edit self, row: Size, first: Size, end: Size, step: u16) {
-  require row < @width, first <= end <= @width
+// Removes a cell at this step of the turn, unless it's gone already.
+pub fn Plate.remove(edit self, row: Size, column: Size, step: u16) {
+  require row < @width, column < @width
 
-  start = row * @width
-  for index in start + first..start + end {
-    match @cells[index] {
-      :uncut => @cells[index] = :cut(step)
-      :surround => @cells[index] = :gouged(step)
-      :cut(_) | :gouged(_) => {}
-    }
+  index = row * @width + column
+  match @cells[index] {
+    :uncut => @cells[index] = :cut(step)
+    :surround => @cells[index] = :gouged(step)
+    :cut(_) | :gouged(_) => {}
   }
 }
 

@@ -16,11 +16,11 @@ test "a hole's cells add up to its area" (sides: Sides) {
   expect plate.area(plate.starting_total).is_near(area, area / 200.0)
 }
 
-test "a run removes just its own cells, and each keeps the step that first removed it" {
+test "just the given cells are removed, and each keeps the step that first removed it" {
   var plate = Plate.new(square, 10, 0.0)
   expect plate.width == 16
-  plate.remove_run(3, 2, 5, 7)
-  plate.remove_run(3, 4, 6, 9)
+  for column in 2..5 { plate.remove(3, column, 7) }
+  for column in 4..6 { plate.remove(3, column, 9) }
   expect plate.cells[49..55] == [:surround, :gouged(7), :cut(7), :cut(7), :cut(9), :uncut]
   expect plate.tally() == Tally { cut: 3, uncut: 97, gouged: 1 }
 }
@@ -28,4 +28,5 @@ test "a run removes just its own cells, and each keeps the step that first remov
 test "the grid's units put a cell's center at its column and row" {
   plate = Plate.new(square, 10, 0.0)
   expect (plate.to_grid(vec2(-9.0, 1.0)) - vec2(3.0, 8.0)).length() < 1e-12
+  expect (plate.center(8, 3) - vec2(-9.0, 1.0)).length() < 1e-12
 }

@@ -1,50 +1,102 @@
 // Removes the cells that a straight cutting edge passes over.
+import vectors { vec2 }
 import ./geometry { Point }
 import ./plate { Plate, only_loses_cells }
 
-pub data Edge { root: Point, tip: Point }
+// An edge that comes this near to a cell's center, in millimeters, passes over it. That's more than
+// the rounding in a pose, so no cell slips between a turn's end and its start. And it's much less
+// than `motion.tolerance`, by which a safe tip clears the hole's sides.
+const graze = 0.00000001
 
-// Removes each cell whose center the edge crosses as it moves from `before` to `after`.
-//
-// That's the inside of the quadrilateral between them, by the even-odd rule. It's often a bow tie,
-// since the rotor's center circles against its turn, and two triangles would then cover too much.
-pub fn sweep(edit plate: Plate, before: Edge, after: Edge, step: u16) {
+// In this share of a step, even the longest edge moves by less than `graze`.
+const instant = 1e-12
+
+// Where a cutting edge is at a moment, which is counted in steps. It runs from `root` for `length`
+// millimeters, along the unit vector `along`.
+pub data Edge { moment: F64, root: Point, along: Point, length: F64 }
+
+fn Edge.tip(self) -> Point { @root + @along.scale(@length) }
+
+// In an edge's own coordinates, it lies on the x axis from 0 to its length.
+fn Edge.to_own(self, point: Point) -> Point {
+  vec2(@along.dot(point - @root), @along.cross(point - @root))
+}
+
+// An edge's move from one moment to another. `bend` bounds the acceleration, in millimeters per
+// step squared, of the edge's points, and of the cells that it meets as they're seen from the edge.
+pub data Stroke { before: Edge, after: Edge, bend: F64 }
+
+fn Stroke.duration(self) -> F64 { @after.moment - @before.moment }
+
+// The farthest that such a point can be from where a steady, straight move would have it.
+fn Stroke.stray(self) -> F64 { @bend * @duration() * @duration() / 8.0 }
+
+// Removes each cell whose center the edge passes over in this stroke, even at its very start or
+// end. `edge_at` says where the edge is at any moment in between.
+pub fn sweep(edit plate: Plate, stroke: Stroke, step: u16, edge_at: fn(F64) -> Edge) {
   claim only_loses_cells(old plate, plate)
 
-  corners = [
-    plate.to_grid(before.root),
-    plate.to_grid(before.tip),
-    plate.to_grid(after.tip),
-    plate.to_grid(after.root),
-  ]
-  lowest = min(min(corners[0].y, corners[1].y), min(corners[2].y, corners[3].y))
-  highest = max(max(corners[0].y, corners[1].y), max(corners[2].y, corners[3].y))
-  for row in next_center(lowest)..next_center(highest) {
-    var columns = [0; 4], count = 0
-    for side in 0..4 {
-      if crossing(corners[side], corners[(side + 1) % 4], F64(row)) is some(x) {
-        columns[count] = next_center(x)
-        count += 1
-      }
-    }
+  // The edge stays in a box around its two positions.
+  Stroke { before, after, .. } = stroke
+  margin = stroke.stray() + graze
+  low = before.root.min(before.tip()).min(after.root).min(after.tip())
+  high = before.root.max(before.tip()).max(after.root).max(after.tip())
+  (first_column, first_row) = next_cell(plate, low - vec2(margin, margin))
+  (end_column, end_row) = next_cell(plate, high + vec2(margin, margin))
 
-    columns[..count].sort()
-    for pair in 0..count by 2 {
-      plate.remove_run(row, columns[pair], columns[pair + 1], step)
+  // It also stays in a thin band along the first of them, whose sides are these many cells away.
+  root_moved = before.to_own(after.root).y
+  tip_moved = before.to_own(after.tip()).y
+  near_side = (min(min(root_moved, tip_moved), 0.0) - margin) / plate.cell_size
+  far_side = (max(max(root_moved, tip_moved), 0.0) + margin) / plate.cell_size
+
+  root = plate.to_grid(before.root)
+  for row in first_row..end_row {
+    // A level band's sides meet the row at infinity, so the box alone limits its columns.
+    rise = before.along.x * (F64(row) - root.y)
+    one = next_center(root.x + (rise - near_side) / before.along.y, first_column, end_column)
+    other = next_center(root.x + (rise - far_side) / before.along.y, first_column, end_column)
+    for column in min(one, other)..max(one, other) {
+      if plate.cells[row * plate.width + column].is_removed() { continue }
+      if passes_over(stroke, plate.center(row, column), edge_at) { plate.remove(row, column, step) }
     }
   }
 }
 
-// The first row or column whose center is at or past this coordinate.
-fn next_center(coordinate: F64) -> Int {
-  coordinate.ceil().to_int() else panic("a cutting edge stays on the plate")
+// Follows the point in the edge's own coordinates. If the stroke's ends don't settle whether it
+// meets the edge, this looks at each half of the stroke.
+fn passes_over(stroke: Stroke, point: Point, edge_at: fn(F64) -> Edge) -> Bool {
+  Stroke { before, after, .. } = stroke
+  start = before.to_own(point)
+  end = after.to_own(point)
+
+  // The point stays between `low` and `high`. The farther that a coordinate moves, the less it can
+  // overshoot its ends, and one that moves by four times the stray has no time to turn back.
+  overshoot = (end - start).map(moved => max(stroke.stray() - moved.abs() / 4.0, 0.0))
+  low = start.min(end) - overshoot
+  high = start.max(end) + overshoot
+  if low.y > graze or high.y < -graze or high.x < -graze or low.x > before.length + graze {
+    return false
+  }
+
+  changes_side = (start.y < 0.0) != (end.y < 0.0)
+  if changes_side and 0.0 <= low.x and high.x <= before.length { return true }
+  if stroke.duration() < instant { return true }
+
+  middle = edge_at((before.moment + after.moment) / 2.0)
+  passes_over(Stroke { ..stroke, after: middle }, point, edge_at)
+    or passes_over(Stroke { ..stroke, before: middle }, point, edge_at)
 }
 
-// Returns the x at which the line from a to b crosses this height. Its lower end counts and its
-// upper end doesn't. The answer is the same in either direction, to the last bit, so no cell can
-// slip between one step and the next.
-fn crossing(a: Point, b: Point, y: F64) -> F64? {
-  (low, high) = if a.y < b.y { (a, b) } else { (b, a) }
-  if not (low.y <= y < high.y) { return none }
-  low.x + (high.x - low.x) * (y - low.y) / (high.y - low.y)
+// The first column and row whose centers are at or past this point. A stroke's box may stick out of
+// the plate, though its edge doesn't.
+fn next_cell(plate: Plate, point: Point) -> (Int, Int) {
+  at = plate.to_grid(point)
+  (next_center(at.x, 0, plate.width), next_center(at.y, 0, plate.width))
+}
+
+// The first row or column from `first` on whose center is at or past this coordinate, or else
+// `end`.
+fn next_center(coordinate: F64, first: Int, end: Int) -> Int {
+  coordinate.ceil().to_int_clamped(first, end)
 }
