@@ -217,4 +217,7 @@ test "a hole has to hold the center's path" {
   rotor = Rotor(Polygon { sides: 4, side_length: 20.0 }, 0)
   expect Job(rotor, 3.094, 10) fails HoleTooSmall { .. }
   expect Job(rotor, 3.095, 10).corner_tips().size == 3
+
+  lens = Rotor(Polygon { sides: 3, side_length: 20.0 }, 0)
+  expect Job(lens, 20.0 - 242.0 / 30.0, 12) fails HoleTooSmall { .. }
 }

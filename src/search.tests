@@ -1,4 +1,5 @@
 import ./geometry { Polygon, Sides, direction }
+import ./motion
 import ./rotor { Rotor, Rounding }
 
 fn job_for(sides: Sides, rounding: Rounding, hole_side: F64) -> Job {
@@ -45,7 +46,14 @@ test "a suggestion is no more tips, and none is ever seen outside the hole" (
   shrink: u8,
   spots: [(u8, u8); 2],
 ) {
-  job = Job(Rotor(Polygon { sides, side_length: 20.0 }, rounding), 20.0 - F64(shrink) / 30.0, 12)
+  rotor = Rotor(Polygon { sides, side_length: 20.0 }, rounding)
+  hole = Polygon { sides, side_length: 20.0 - F64(shrink) / 30.0 }
+  job = Job(rotor, hole.side_length, 12) catch _ {
+    // A hole is only refused if the rotor's center would wander out of it.
+    expect motion.wander(motion.solve_turn(rotor)) >= hole.inradius() - motion.tolerance
+    return
+  }
+
   tips =
     spots.map(((tenths, degrees)) => Tip { distance: F64(tenths) / 10.0, degrees: F64(degrees) })
   found = suggest(job, Trial(job, tips)) else return
