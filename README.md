@@ -27,7 +27,8 @@ get suggested tips, which are drawn alongside and printed as options that you ca
 
 Each tip is the end of a straight cutting edge that starts at the rotor's center. Areas are counted
 in cells, so more cells give finer figures. Most runs take a second or two, but dozens of tips on
-1000 cells can take a minute or more. It exits with 2 for bad options, and 1 if it can't write.
+1000 cells can take a minute or more, and a hole that's thousands of times smaller than its guide is
+slow on that many cells too. It exits with 2 for bad options, and 1 if it can't write.
 
 ## What's certain
 **Proved:**
@@ -43,7 +44,10 @@ in cells, so more cells give finer figures. Most runs take a second or two, but 
 
 **Only tested:**
 - The geometry that those checks rely on, and the fit between the quarter degrees.
-- Which cells an edge removes, against a slow model and the Reuleaux triangle's known area.
+- That every cell whose center an edge passes over is removed, and no other. The tests aim edges at
+  cells, at any moment of the turn, and compare with a slow model, a round rotor's exact circle and
+  the Reuleaux triangle's known area.
+- That a tip cuts the same cells at 0, 360 and -360 degrees.
 - That a suggestion cuts the same when you type it back in.
 - That the report and the picture show the cells that were counted.
 
