@@ -20,8 +20,10 @@ None.
 - The requested hole has the guide's shape and center, and may be smaller.
 - The rotor's sides are arcs, and its corners are sharp unless I ask for rounding.
 - The rotor starts with its first corner up, and turns clockwise. The guide stands on a side.
-- A cell belongs to the hole if its center does, and is removed when an edge passes over its center.
-  Touching counts, even with the very tip, and so does coming within 0.00000001 mm.
+- A cell belongs to the hole if its center does. A center that's exactly on the outline, as on a
+  triangle's apex with an odd `--cells`, doesn't.
+- A cell is removed when an edge passes over its center. Touching counts, even with the very tip, and
+  so does coming within 0.00000001 mm.
 - A tip at distance 0 has no edge, and cuts nothing.
 - Tips that cut outside the hole are still drilled. That area is drawn in red and reported apart, and
   is no part of the total. Passing the hole's side by 0.000001 mm or less isn't counted as outside.

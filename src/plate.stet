@@ -5,6 +5,10 @@ import ./geometry { Point, Polygon, direction }
 // How many cells span the circle that's inscribed in the hole.
 pub type Resolution = Int where 10 <= it <= 1000
 
+// A center this near to the hole's outline, in cells, is on it. That's far more than the rounding,
+// which would otherwise decide about the center that an odd grid has on a triangle's apex.
+const on_outline = 1e-10
+
 // A removed cell holds the step of the turn that removed it.
 pub type Cell =
   | uncut        // in the hole, and still there
@@ -36,7 +40,8 @@ pub spec fn only_loses_cells(before: Plate, after: Plate) -> Bool {
 }
 
 // Makes a whole plate that covers the hole, and everything within `reach` of its center. A cell is
-// in the hole if its center is. The hole's cells are the same whatever the reach.
+// in the hole if its center is inside the outline, and not on it, where no safe tip could cut it.
+// The hole's cells are the same whatever the reach.
 pub fn Plate.new(hole: Polygon, resolution: Resolution, reach: F64) -> Plate {
   claim every cell in result.cells { not cell.is_removed() }
 
@@ -45,9 +50,10 @@ pub fn Plate.new(hole: Polygon, resolution: Resolution, reach: F64) -> Plate {
   margin = (max(reach, hole.circumradius()) - inradius) / cell_size
   width = resolution + 2 * (margin.ceil().to_int() else panic("a reach is finite"))
   normals = hole.side_angles().map(angle => direction(angle))
+  inside = inradius - on_outline * cell_size
   cells: List<Cell> = List.filled_by(width * width, index => {
     center = cell_center(width, cell_size, index / width, index % width)
-    if normals.all(normal => center.dot(normal) <= inradius) { :uncut } else { :surround }
+    if normals.all(normal => center.dot(normal) <= inside) { :uncut } else { :surround }
   })
 
   starting_total = cells.count(cell => cell.is_in_hole())

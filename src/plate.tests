@@ -16,6 +16,32 @@ test "a hole's cells add up to its area" (sides: Sides) {
   expect plate.area(plate.starting_total).is_near(area, area / 200.0)
 }
 
+type SomeCells = Int where 10 <= it <= 60
+
+// This counts in half cells from the middle, so it's all in whole numbers and nothing is rounded.
+// The base is at -resolution, and the apex at twice the resolution.
+test "a triangle's cells are those strictly inside it, at any size" (
+  resolution: SomeCells,
+  micrometers: u32,
+) {
+  side_length = each(20.0, 1.0 + F64(micrometers % 9_999_001) / 1000.0)
+  plate = Plate.new(Polygon { sides: 3, side_length }, resolution, 0.0)
+  for index, cell in plate.cells {
+    x = 2 * (index % plate.width) - (plate.width - 1)
+    y = 2 * (index / plate.width) - (plate.width - 1)
+    depth = 2 * resolution - y
+    expect (cell is :uncut) == (y > -resolution and depth > 0 and 3 * x * x < depth * depth)
+  }
+}
+
+test "the cell on a triangle's apex is outside the hole, and the one below it inside" {
+  resolution = each(11, 35, 101)
+  plate = Plate.new(Polygon { sides: 3, side_length: each(1.0, 20.0, 10_000.0) }, resolution, 0.0)
+  middle = plate.width / 2
+  apex = (middle + resolution) * plate.width + middle
+  expect plate.cells[apex] == :surround and plate.cells[apex - plate.width] == :uncut
+}
+
 test "just the given cells are removed, and each keeps the step that first removed it" {
   var plate = Plate.new(square, 10, 0.0)
   expect plate.width == 16
