@@ -1,7 +1,10 @@
 # Notes
 
 ## Open questions about the spec
-None.
+- **How should a grazed cell be drawn?** A tip that passes the hole's side by 0.000001 mm or less can
+  still remove a cell whose center is just outside, as `--sides 3 --cells 35 --tip 8.660255@0` does on
+  the apex. The report doesn't count that as outside, so by rule 6 the picture doesn't mark it, and it
+  looks like the plate around it. If rule 7 should show it as gone, the report has to count it too.
 
 ## Rules that must always hold
 1. The rotor touches every side of the guide and crosses none, within 0.000001 mm, all the way round.

@@ -1,5 +1,7 @@
 // These tests run the real main on a simulated machine.
 import server/scenarios { CommandResult, read_file, run_command }
+import ./material
+import ./readback { between, decimal, paints, whole }
 
 fn with_tool(scene: fn()) { scenarios.run(main, autostart: false, scene) }
 
@@ -223,6 +225,76 @@ test "saves a picture with a panel for each set of tips" with scenarios {
     expect drill("--cells 40 --tip 8@30").exit_code == 0
     saved = read_file("out.svg") else panic("there's no picture")
     expect saved.contains(">Your tips<") and saved.contains(">Suggested tips<")
+  })
+}
+
+// Counts the cells of each color in each of the saved picture's panels, and compares them and the
+// panel's legend with the report.
+fn expect_picture_matches_report(options: Str) {
+  ran = drill(options)
+  expect ran.exit_code == 0
+  saved = read_file("out.svg") else panic("there's no picture")
+  outcomes = ran.stdout.split_text("\n\n").filter(section => section.contains("  Cut:"))
+  panels = saved.split_text("<g id=\"cells").map(panel => "{panel}")[1..]
+  expect panels.size == outcomes.size
+  for index, outcome in outcomes {
+    panel = panels[index]
+    width = whole("{-2.0 * decimal(between(panel, ") translate(", " "))}")
+    colors = paints(panel.cut_text("</g>").0, width).values().map(paint => paint.color)
+    for (name, legend, color) in [
+      ("Cut:", "Cut", material.cut_color),
+      ("Uncut:", "Left uncut", material.leftover_color),
+    ] {
+      amount = between(between(panel, ">{legend}</text>", "/text>"), ">", "<")
+      cells = colors.count(each => each == color)
+      expect between(outcome, name, "\n").trim() == "{amount}, {cells} cells"
+    }
+
+    red = colors.count(color => color == material.gouge_color)
+    outside = between(outcome, "Outside: ", "\n").cut(',').0
+    expect between(between(panel, "outside the hole</text>", "/text>"), ">", "<") == outside
+    if outside == "nothing" {
+      expect red == 0
+    } else {
+      cell_size = decimal(between(panel, "scale(", ")"))
+      expect outside == "{(F64(red) * cell_size * cell_size).to_fixed(3)} mm²"
+    }
+  }
+}
+
+type FewSides = Int where 3 <= it <= 8
+type FewCells = Int where 10 <= it <= 25
+
+test "the picture shows the cells that the report counts" (
+  sides: FewSides,
+  rounding: Rounding,
+  cells: FewCells,
+  shrink: u8,
+  spot: (u8, u8),
+) with scenarios {
+  // Any rotor's center stays in these holes, and the longest of the tips is within their limit.
+  hole = 20.0 - F64(shrink) / 50.0
+  tip = "{F64(spot.0) / 15.0}@{spot.1}"
+  with_tool(
+    () => expect_picture_matches_report(
+      "--sides {sides} --rounding {rounding} --cells {cells} --hole {hole} --tip {tip}"
+    )
+  )
+}
+
+// Each of these tips removes the cell on the apex, but only the last passes the hole's side by more
+// than the tolerance.
+test "the picture has no red where the report has nothing outside" with scenarios {
+  (tips, outside) = each(
+    ("8.660254037844386@0", "nothing"),
+    ("8.660255@0", "nothing"),
+    ("8.660256@0", "0.109 mm², up to 0.001 mm past the hole"),
+  )
+
+  options = "--sides 3 --cells 35 --tip {tips}"
+  with_tool(() => {
+    expect_picture_matches_report(options)
+    expect between(drill(options).stdout, "Outside: ", "\n") == outside
   })
 }
 

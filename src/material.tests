@@ -1,40 +1,13 @@
 import ./geometry { Polygon }
 import ./job { Job }
+import ./readback { between, decimal, paints }
 import ./rotor { Rotor }
 import ./tip { Tip }
-
-fn between(text: Str, start: Str, end: Str) -> Str {
-  rest = text.cut_text(start).1 else panic("there's no {start}")
-  rest.cut_text(end).0
-}
-
-fn whole(text: Str) -> Int { text.to_int() else panic("{text} isn't a whole number") }
-
-// How a cell is drawn: its color, and how far through the loop it appears.
-data Paint { color: Text, start: F64 }
-
-// Reads a drawing back into cells.
-fn paints(drawing: Str, width: Int) -> Map<Int, Paint> {
-  var painted = Map<Int, Paint>()
-  for line in drawing.lines().filter(line => line.starts_with("<path")) {
-    expect line.contains("values=\"hidden;visible\"")
-    start = between(line, "keyTimes=\"0;", "\"").to_float() else panic("a time is a number")
-    for run in between(line, " d=\"", "z\"").split('z') {
-      first = whole(between(run, " ", "h")) * width + whole(between(run, "M", " "))
-      for index in first..first + whole(between(run, "h", "v")) {
-        expect not painted.has(index)
-        painted[index] = Paint { color: between(line, "fill=\"", "\""), start }
-      }
-    }
-  }
-
-  painted
-}
 
 test "each cell is drawn once, in its own color, from the frame that removes it" {
   job = Job(Rotor(Polygon { sides: each(3, 4, 7), side_length: 20.0 }, 0), 20.0, 30)
   plate = job.drill([Tip { distance: each(0.0, 6.0, 12.5), degrees: 10.0 }])
-  painted = paints(draw(plate, Timeline { turns: 2 }), plate.width)
+  painted = paints(draw(plate, Timeline { turns: 2 }, cuts_outside: true), plate.width)
   last = last_cutting_frame(plate)
   for index, cell in plate.cells {
     if cell is :surround {
@@ -53,4 +26,16 @@ test "each cell is drawn once, in its own color, from the frame that removes it"
       else => expect paint.color == leftover_color and shown_step.is_near(F64(4 * last), 0.1)
     }
   }
+}
+
+test "a cell's square is drawn around its center" {
+  job = Job(Rotor(Polygon { sides: 3, side_length: each(1.0, 10_000.0) }, 100), 1.0, each(10, 11))
+  plate = job.drill([])
+  drawing = draw(plate, Timeline { turns: 1 }, cuts_outside: false)
+  scale = decimal(between(drawing, "scale(", ")"))
+  [right, up] = between(drawing, ") translate(", ")").words().map(word => decimal(word))
+    else panic("a shift is two numbers")
+  center = plate.center(2, 5)
+  expect ((5.5 + right) * scale).is_near(center.x, 1e-12)
+  expect ((2.5 + up) * scale).is_near(center.y, 1e-12)
 }

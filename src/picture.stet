@@ -83,7 +83,8 @@ fn scene(job: Job, tips: [Tip], cells: Str, pixel: F64) -> Text {
 
 // `id` names the panel's cells, which are drawn once and used again in the close-up.
 fn main_view(job: Job, trial: Trial, id: Str, window: Window, timeline: Timeline) -> Text {
-  cells = "<g id=\"{id}\">{material.draw(trial.plate, timeline)}</g>"
+  cuts_outside = job.any_cuts_outside(trial.tips)
+  cells = "<g id=\"{id}\">{material.draw(trial.plate, timeline, cuts_outside)}</g>"
   drawing = scene(job, trial.tips, cells, window.size / F64(panel_width))
   view(0, main_top, panel_width, window, plate_color, drawing)
 }
