@@ -1,8 +1,10 @@
 import math { pi }
 import vectors { vec2 }
 import ./geometry { Point, Sides }
+import ./model { Track, no_step }
 import ./plate { Cell }
 import ./rotor { Rounding }
+import ./setups { FewCells, Setup, Spot, Spots }
 
 fn job_for(sides: Sides, rounding: Rounding, resolution: Resolution) -> Job {
   Job(Rotor(Polygon { sides, side_length: 20.0 }, rounding), 20.0, resolution)
@@ -63,8 +65,6 @@ fn deepest_pass(job: Job, tip: Tip, point: Point) -> F64 {
 
 type FewSides = Int where 3 <= it <= 7
 
-type FewCells = Int where 10 <= it <= 13
-
 // Where each cell's center is, in the order of the plate's cells.
 fn centers(plate: Plate) -> List<Point> {
   middle = F64(plate.width - 1) / 2.0
@@ -94,16 +94,48 @@ test "the cut matches a model that follows each cell" (
   }
 }
 
-// Returns the tip that's exactly over this point after some share of a turn. It puts the rotor's
-// center where the pushes of all the sides balance, and doesn't use the job's poses.
-fn tip_over(rotor: Rotor, point: Point, turns: F64) -> Tip {
-  heading = pi / 2.0 - 2.0 * pi * turns
-  var offset = point
-  for angle in rotor.guide.side_angles() {
-    push = 2.0 * rotor.extent(angle - heading) / F64(rotor.guide.sides)
-    offset += vec2(angle.cos(), angle.sin()).scale(push)
+// Compares each cell, and the step that removed it, with the model. It also looks at the ring of
+// places just off the plate, where nothing may be cut. Returns how many cells were left in doubt.
+fn compare_with_model(job: Job, tips: [Tip]) -> Int {
+  plate = job.drill(tips)
+  tracks = tips.map(tip => Track(job.rotor, tip))
+  cell_size = 2.0 * job.hole.inradius() / F64(job.resolution)
+  middle = F64(plate.width - 1) / 2.0
+  var in_doubt = 0
+  for row in -1..=plate.width {
+    for column in -1..=plate.width {
+      center = vec2(F64(column) - middle, F64(row) - middle).scale(cell_size)
+      is_on_plate = 0 <= row < plate.width and 0 <= column < plate.width
+      cell: Cell = if is_on_plate { plate.cells[row * plate.width + column] } else { :surround }
+      expect (cell is :uncut | :cut(_)) == (model.past_sides(job.hole, center) < -1e-10 * cell_size)
+
+      passes = model.first_passes(tracks, center)
+      removed_at = if cell is :cut(step) | :gouged(step) { Int(step) } else { no_step }
+      expect passes.possible <= removed_at <= passes.certain
+      if passes.possible < no_step and passes.certain == no_step { in_doubt += 1 }
+    }
   }
 
+  in_doubt
+}
+
+test "several tips, in a hole of any size, cut what the model does" (setup: Setup, spots: Spots) {
+  job = setup.job()
+  _ = compare_with_model(job, spots.map(spot => spot.tip(job)))
+}
+
+test "the model is sure of nearly every cell, even in the smallest hole" {
+  (sides, rounding) = each((3, 0), (4, 30), (7, 0), (12, 99))
+  job = Setup { sides, rounding, size: :largest, shrink: each(0, 128, 255), cells: 13 }.job()
+  spots = [Spot { reach: 40, angle: 3 }, Spot { reach: 110, angle: -50 }]
+  expect compare_with_model(job, spots.map(spot => spot.tip(job))) <= 2
+}
+
+// Returns the tip that's exactly over this point after some share of a turn. It doesn't use the
+// job's poses.
+fn tip_over(rotor: Rotor, point: Point, turns: F64) -> Tip {
+  heading = model.heading_after(turns)
+  offset = point - model.center_after(rotor, turns)
   degrees = (offset.y.atan2(offset.x) - heading).to_degrees().floor_mod(360.0)
   Tip { distance: offset.length(), degrees }
 }
@@ -135,6 +167,23 @@ test "a cell is gone by the time that an edge has been over it" (
     :cut(step) | :gouged(step) => expect F64(step) <= turns * 1440.0 + 1.0
     :uncut | :surround => panic("--tip {tip} leaves the cell at {point}")
   }
+}
+
+test "so it is in a smaller hole, whichever of several tips has been over it" (
+  setup: Setup,
+  others: Spots,
+  cell: u16,
+  moment: u16,
+) {
+  job = setup.job()
+  points = centers(job.drill([]))
+  point = points[Int(cell) % points.size]
+  turns = F64(moment) / 65535.0
+  aimed = tip_over(job.rotor, point, turns)
+  var tips = others.map(spot => spot.tip(job))
+  tips.insert(Int(cell) % (tips.size + 1), Tip { ..aimed, distance: max(aimed.distance, 1e-12) })
+  expect cell_at(job.drill(tips), point) is :cut(step) | :gouged(step)
+    and F64(step) <= turns * 1440.0 + 1.0
 }
 
 test "a round rotor cuts the cells within its tip's circle, and no others" (

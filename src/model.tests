@@ -1,0 +1,91 @@
+// A slow model of the cut, which follows one point through the turn. It shares just the rotor's
+// shape with the real code, and has its own poses and its own idea of what's in the hole.
+import math { pi }
+import vectors { vec2 }
+import ./geometry { Point, Polygon }
+import ./rotor { Rotor }
+import ./tip { Tip }
+
+const steps = 1440
+
+fn unit(angle: F64) -> Point { vec2(angle.cos(), angle.sin()) }
+
+fn outward(sides: Int, side: Int) -> F64 { 2.0 * pi * F64(side) / F64(sides) - pi / 2.0 }
+
+// How far a point is past the nearest side, which is negative if it's inside.
+pub fn past_sides(polygon: Polygon, point: Point) -> F64 {
+  var farthest = -F64.infinity()
+  for side in 0..polygon.sides {
+    farthest = max(farthest, point.dot(unit(outward(polygon.sides, side))))
+  }
+
+  farthest - polygon.side_length / 2.0 / (pi / F64(polygon.sides)).tan()
+}
+
+// Where the first corner points after some share of a turn.
+pub fn heading_after(turns: F64) -> F64 { pi / 2.0 - 2.0 * pi * turns }
+
+// The rotor's center is where the pushes of all the sides balance.
+pub fn center_after(rotor: Rotor, turns: F64) -> Point {
+  var center = vec2(0.0, 0.0)
+  for side in 0..rotor.guide.sides {
+    angle = outward(rotor.guide.sides, side)
+    push = 2.0 * rotor.extent(angle - heading_after(turns)) / F64(rotor.guide.sides)
+    center -= unit(angle).scale(push)
+  }
+
+  center
+}
+
+// A cutting edge's root and direction at each step. Between two steps, a point that it watches is
+// less than `slack` from a straight line.
+pub type Track { places: List<(Point, Point)>, length: F64, slack: F64 }
+
+pub fn Track.new(rotor: Rotor, tip: Tip) -> Track {
+  places = List.filled_by(steps + 1, step => {
+    turns = F64(step) / F64(steps)
+    (center_after(rotor, turns), unit(heading_after(turns) + tip.degrees.to_radians()))
+  })
+
+  // The center swings around the centers of the arcs, so the farthest of those sets the scale.
+  swing = rotor.arcs.map(arc => arc.center.length()).max() else panic("a rotor has arcs")
+  Track { places, length: tip.distance, slack: 1e-5 * (tip.distance + 2.0 * swing) + 1e-7 }
+}
+
+// The first step in which an edge may pass over a point, and the first in which one certainly does.
+pub data Passes { possible: Int, certain: Int }
+
+// This stands for no step at all.
+pub const no_step = steps + 1
+
+pub fn first_passes(tracks: [Track], point: Point) -> Passes {
+  var possible = no_step, certain = no_step
+  for track in tracks {
+    Track { length, slack, .. } = track
+    var last_x = 0.0, last_y = 0.0
+    for step, (root, along) in track.places {
+      if step >= certain or length == 0.0 { break }
+      x = along.x * (point.x - root.x) + along.y * (point.y - root.y)
+      y = along.x * (point.y - root.y) - along.y * (point.x - root.x)
+      if step > 0 and (y < slack or last_y < slack) and (y > -slack or last_y > -slack) {
+        // Only the part of the straight move that's within `slack` of the edge's line can matter.
+        (from, to) = if y == last_y {
+          (0.0, 1.0)
+        } else {
+          ((-slack - last_y) / (y - last_y), (slack - last_y) / (y - last_y))
+        }
+
+        one = last_x + (x - last_x) * from.clamp(0.0, 1.0)
+        other = last_x + (x - last_x) * to.clamp(0.0, 1.0)
+        (near, far) = (min(one, other), max(one, other))
+        if far > -slack and near < length + slack { possible = min(possible, step) }
+        if y * last_y < 0.0 and near > slack and far < length - slack { certain = step }
+      }
+
+      last_x = x
+      last_y = y
+    }
+  }
+
+  Passes { possible, certain }
+}

@@ -1,0 +1,40 @@
+// Drawn jobs and tips, over all the guides and holes that the command takes.
+import ./geometry { Polygon, Sides }
+import ./job { Job }
+import ./rotor { Rotor, Rounding }
+import ./tip { Tip }
+
+pub type FewCells = Int where 10 <= it <= 13
+
+pub table GuideSize | side_length: F64 {
+  usual             | 20.0
+  smallest          | 1.0
+  odd               | 137.9
+  largest           | 10_000.0
+}
+
+// As `shrink` grows, the hole goes from the guide's size down to the smallest that's accepted.
+pub data Setup { sides: Sides, rounding: Rounding, size: GuideSize, shrink: u8, cells: FewCells }
+
+pub fn Setup.rotor(self) -> Rotor {
+  Rotor(Polygon { sides: @sides, side_length: @size.side_length }, @rounding)
+}
+
+pub fn Setup.job(self) -> Job {
+  rotor = @rotor()
+  var smallest = 1.0
+  _ = Job(rotor, smallest, @cells) catch e { smallest = e.shortest_side + 0.000001 }
+  guide = @size.side_length
+  Job(rotor, guide * (smallest / guide).pow(F64(@shrink) / 255.0), @cells) catch _ {
+    panic("a hole that's larger than the shortest is refused")
+  }
+}
+
+// `reach` goes up to twice the distance to the hole's corner, and `angle` from -360 to 360 degrees.
+pub data Spot { reach: u8, angle: i8 }
+pub type Spots = List<Spot> where 1 <= it.size <= 3
+
+pub fn Spot.tip(self, job: Job) -> Tip {
+  distance = 2.0 * job.hole.circumradius() * F64(@reach) / 255.0
+  Tip { distance, degrees: 360.0 * F64(@angle) / 128.0 }
+}
