@@ -1,6 +1,6 @@
 // A rotor that's set up to drill a hole.
 import ./geometry { Polygon, direction }
-import ./motion { Pose }
+import ./motion { Pace, Pose }
 import ./plate { Plate, Resolution, only_loses_cells }
 import ./rotor { Rotor }
 import ./sweep { Edge, Stroke }
@@ -9,6 +9,7 @@ import ./tip { Tip }
 pub type Job {
   pub readonly rotor: Rotor,
   pub readonly poses: List<Pose>,
+  pace: Pace,
   pub readonly hole: Polygon,
   pub readonly resolution: Resolution,
 }
@@ -20,8 +21,9 @@ pub data HoleTooSmall { shortest_side: F64 }
 // `hole_side` is the length of a side of the hole, which has the guide's shape and center.
 pub fn Job.new(take rotor: Rotor, hole_side: F64, resolution: Resolution) -> Job {
   poses = motion.solve_turn(rotor)
+  pace = Pace(rotor)
   hole = Polygon { sides: rotor.guide.sides, side_length: hole_side }
-  job = Job { rotor, poses, hole, resolution }
+  job = Job { rotor, poses, pace, hole, resolution }
   center = Tip { distance: 0.0, degrees: 0.0 }
   if not job.is_safe(center) {
     needed_inradius = hole.inradius() + job.overcut(center) + motion.tolerance
@@ -87,7 +89,7 @@ pub fn Job.turn(self, edit plate: Plate, tips: [Tip]) {
 
   // A tip at the rotor's center has no edge.
   cutting = tips.filter(tip => tip.distance > 0.0)
-  bend = motion.bend(@poses, longest_edge(tips))
+  bend = @pace.bend(longest_edge(tips))
   var edges = cutting.map(tip => edge_of(tip, @poses[0], 0.0))
   for step in 1..@poses.size {
     for index, tip in cutting {

@@ -1,7 +1,7 @@
 // Where the rotor's center has to be as it turns, and how well it then fits the guide.
 import math { pi, tau }
 import vectors { vec2 }
-import ./geometry { Point, direction }
+import ./geometry { Point, Polygon, direction }
 import ./rotor { Rotor }
 
 // How far the rotor may stand off a side of the guide or cross it, in millimeters.
@@ -9,6 +9,9 @@ pub const tolerance = 0.000001
 
 // A turn is followed in steps of a quarter of a degree.
 pub const steps_per_turn = 1440
+
+// The rotor turns by this many radians in a step.
+const spin = tau / F64(steps_per_turn)
 
 // Where the rotor's center is, and the angle at which its first corner points.
 pub data Pose { center: Point, heading: F64 }
@@ -27,14 +30,25 @@ fn gaps(rotor: Rotor, pose: Pose) -> List<F64> {
   })
 }
 
-// Touching two sides fixes the center, and the rotor's shape then makes it touch the rest. These
-// are the bottom side and the one most nearly square to it, which keeps rounding small.
+// Returns the point that's `along(angle)` out toward each of two sides, which face those angles.
+// These are the bottom side and the one most nearly square to it, which keeps rounding small.
+fn from_two_sides(guide: Polygon, along: fn(F64) -> F64) -> Point {
+  y = -along(guide.side_angle(0))
+  angle = guide.side_angle((guide.sides + 2) / 4)
+  vec2((along(angle) - y * angle.sin()) / angle.cos(), y)
+}
+
+// Touching two sides fixes the center, and the rotor's shape then makes it touch the rest.
 fn solve_pose(rotor: Rotor, heading: F64) -> Pose {
   inradius = rotor.guide.inradius()
-  y = rotor.extent(rotor.guide.side_angle(0) - heading) - inradius
-  angle = rotor.guide.side_angle((rotor.guide.sides + 2) / 4)
-  x = (inradius - rotor.extent(angle - heading) - y * angle.sin()) / angle.cos()
-  Pose { center: vec2(x, y), heading }
+  center = from_two_sides(rotor.guide, angle => inradius - rotor.extent(angle - heading))
+  Pose { center, heading }
+}
+
+// A turn has a phase for each arc, while that arc is on the bottom side. Sides are a whole number
+// of arcs apart, so every side keeps to one arc for a phase. Returns the heading at a share of one.
+fn heading_in_phase(rotor: Rotor, phase: Int, share: F64) -> F64 {
+  rotor.guide.side_angle(0) - tau * (F64(phase) + share) / F64(rotor.arcs.size)
 }
 
 // Returns the rotor's pose at any moment, which is counted in steps from the start of the turn.
@@ -61,20 +75,38 @@ pub fn wander(poses: [Pose]) -> F64 {
   farthest
 }
 
+// Bounds on the center's motion at every moment of the turn, between the steps too. `speed` is in
+// millimeters per step, and `swerve`, its acceleration, in millimeters per step squared.
+pub data Pace { speed: F64, swerve: F64 }
+
+// In a phase, the rotor's extent toward each side is a constant plus a sine wave of the heading. So
+// the center is at `fixed + spoke * cos(t) + tangent * sin(t)`, t radians from the phase's middle.
+// Its velocity doesn't jump between phases, since the outline has no gaps.
+pub fn Pace.new(rotor: Rotor) -> Pace {
+  largest_sine = (pi / F64(rotor.arcs.size)).sin()
+  var speed = 0.0, swerve = 0.0
+  for phase in 0..rotor.arcs.size {
+    heading = heading_in_phase(rotor, phase, 0.5)
+    spoke = from_two_sides(rotor.guide, angle => {
+      -rotor.arc_facing(angle - heading).center.dot(direction(angle - heading))
+    })
+
+    tangent = from_two_sides(rotor.guide, angle => {
+      -rotor.arc_facing(angle - heading).center.cross(direction(angle - heading))
+    })
+
+    speed = max(speed, tangent.length() + spoke.length() * largest_sine)
+    swerve = max(swerve, spoke.length() + tangent.length() * largest_sine)
+  }
+
+  Pace { speed: speed * spin, swerve: swerve * spin * spin }
+}
+
 // Bounds the acceleration, in millimeters per step squared, of any point within `radius` of the
 // rotor's center. That goes for a point of the rotor, and for one of the plate as the rotor sees
 // it.
-pub fn bend(poses: [Pose], radius: F64) -> F64 {
-  var speed = 0.0, swerve = 0.0
-  for step in 2..poses.size {
-    earlier = poses[step - 1].center - poses[step - 2].center
-    later = poses[step].center - poses[step - 1].center
-    speed = max(speed, later.length())
-    swerve = max(swerve, (later - earlier).length())
-  }
-
-  // These are the centrifugal and Coriolis accelerations, and the center's own. Doubling them
-  // allows for what happens between the steps.
-  spin = tau / F64(steps_per_turn)
-  2.0 * (radius * spin * spin + 2.0 * speed * spin + swerve)
+pub fn Pace.bend(self, radius: F64) -> F64 {
+  // These are the centrifugal and Coriolis accelerations, and the center's own. A point of the
+  // plate may be farther out for part of a step, by so little that it adds less than 1%.
+  1.01 * (radius * spin * spin + 2.0 * @speed * spin + @swerve)
 }

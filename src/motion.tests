@@ -1,4 +1,4 @@
-import ./geometry { Polygon, Sides }
+import ./geometry { Sides }
 import ./rotor { Rounding }
 
 const square = Polygon { sides: 4, side_length: 20.0 }
@@ -64,7 +64,7 @@ test "no point is bent from its course by more than the bound" (
 ) {
   rotor = Rotor.new(Polygon { sides, side_length: 20.0 }, rounding)
   point = vec2(F64(spot.0), F64(spot.1)).scale(rotor.guide.inradius() / 50.0)
-  bound = bend(solve_turn(rotor), point.length())
+  bound = Pace(rotor).bend(point.length())
   poses = [-0.1, 0.0, 0.1].map(offset => pose_at(rotor, F64(turned) / 45.5 + offset))
   on_plate = poses[1].place(point)
   path = each(
@@ -74,6 +74,25 @@ test "no point is bent from its course by more than the bound" (
 
   // The last term is for rounding, which is all that moves a round rotor's center.
   expect (path[0] - path[1].scale(2.0) + path[2]).length() <= bound * 0.1 * 0.1 + 1e-11
+}
+
+// The path repeats for each corner. This takes many looks in each phase of one such lap, even where
+// a phase is shorter than a step.
+test "the center's pace is within its bounds on every guide, and comes near them" {
+  sides = each(3..=64)
+  rotor = Rotor.new(Polygon { sides, side_length: 20.0 }, each(0, 60))
+  pace = Pace(rotor)
+  tick = F64(steps_per_turn) / F64(rotor.arcs.size) / 20.0
+  centers = List.filled_by(20 * sides + 2, index => pose_at(rotor, F64(index) * tick).center)
+  var speed = 0.0, swerve = 0.0
+  for index in 2..centers.size {
+    later = centers[index] - centers[index - 1]
+    speed = max(speed, later.length() / tick)
+    swerve = max(swerve, (later - centers[index - 1] + centers[index - 2]).length() / tick / tick)
+  }
+
+  expect pace.speed / 2.5 < speed <= pace.speed
+  expect pace.swerve / 1.5 < swerve <= pace.swerve
 }
 
 test "a rotor that's off its path isn't snug" {

@@ -53,10 +53,14 @@ fn arc_radius(guide: Polygon, rounding: Rounding, step: Int) -> F64 {
 
 pub fn Rotor.corner_count(self) -> Int { @guide.sides - 1 }
 
+pub fn Rotor.arc_facing(self, angle: F64) -> Arc {
+  index = (angle / tau * F64(@arcs.size)).floor().to_int() else panic("an angle is finite")
+  @arcs[index.floor_mod(@arcs.size)]
+}
+
 // The point of the outline that faces this angle, and so would touch a wall there.
 pub fn Rotor.point_facing(self, angle: F64) -> Point {
-  index = (angle / tau * F64(@arcs.size)).floor().to_int() else panic("an angle is finite")
-  arc = @arcs[index.floor_mod(@arcs.size)]
+  arc = @arc_facing(angle)
   arc.center + direction(angle).scale(arc.radius)
 }
 
