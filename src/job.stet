@@ -78,12 +78,21 @@ pub fn Job.corner_tips(self) -> List<Tip> {
 
 // Returns the plate after one whole turn, which is all that these tips will ever cut.
 pub fn Job.drill(self, tips: [Tip]) -> Plate {
-  var plate = Plate.new(@hole, @resolution, longest_edge(tips) + motion.wander(@poses))
+  var plate = @fresh_plate(tips)
   @turn(edit plate, tips)
   plate
 }
 
-// Turns the rotor once, on a plate that has to cover all that the tips reach.
+// Returns a whole plate with room for these tips, and for any safe tip that the search then tries
+// on it. Both ends of a safe edge stay in the hole.
+fn Job.fresh_plate(self, tips: [Tip]) -> Plate {
+  longest = longest_edge(tips)
+  reach = max(longest + motion.wander(@poses), @hole.circumradius())
+  bend = @pace.bend(max(longest, 2.0 * @hole.circumradius()))
+  Plate.new(@hole, @resolution, reach + sweep.overhang(bend))
+}
+
+// Turns the rotor once. It panics unless the plate covers all that the tips reach.
 pub fn Job.turn(self, edit plate: Plate, tips: [Tip]) {
   claim only_loses_cells(old plate, plate)
 

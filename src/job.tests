@@ -1,4 +1,6 @@
 import math { pi }
+import sim
+import tasks
 import vectors { vec2 }
 import ./geometry { Point, Sides }
 import ./model { Track, no_step }
@@ -184,6 +186,29 @@ test "so it is in a smaller hole, whichever of several tips has been over it" (
   tips.insert(Int(cell) % (tips.size + 1), Tip { ..aimed, distance: max(aimed.distance, 1e-12) })
   expect cell_at(job.drill(tips), point) is :cut(step) | :gouged(step)
     and F64(step) <= turns * 1440.0 + 1.0
+}
+
+// With many sides and a small hole, the center strays by several cells between two steps.
+test "the plate has room for the longest tip, and a bare one for any safe tip" {
+  sides = each(3, 4, 5, 61, 64)
+  setup = Setup { sides, rounding: each(0, 100), size: :largest, shrink: each(0, 255), cells: 10 }
+  job = Job(setup.rotor(), setup.job().hole.side_length, 150)
+  longest = Tip { distance: (2.0 * job.hole.circumradius()).ceil(), degrees: 7.0 }
+  expect job.drill([longest]).tally().gouged > 0
+
+  var plate = job.drill([])
+  job.turn(edit plate, [job.longest_safe_tip(0.0), job.longest_safe_tip(180.0)])
+  expect plate.tally().gouged == 0
+}
+
+test "a plate that's too small stops the turn, and loses no cut quietly" {
+  job = job_for(4, 100, 10)
+  sim.allow_panics(1)
+  expect tasks.isolated(() => {
+    // Its outermost centers are 15 mm from the middle, and the next would be at 17 mm.
+    var plate = job.drill([])
+    job.turn(edit plate, [Tip { distance: 17.1, degrees: 0.0 }])
+  }) fails tasks.StopReport { .. }
 }
 
 test "a round rotor cuts the cells within its tip's circle, and no others" (

@@ -31,6 +31,10 @@ fn Stroke.duration(self) -> F64 { @after.moment - @before.moment }
 // The farthest that such a point can be from where a steady, straight move would have it.
 fn Stroke.stray(self) -> F64 { @bend * @duration() * @duration() / 8.0 }
 
+// How far past an edge's two positions the sweep looks for cells, in a stroke of one step. The
+// plate has to reach that far.
+pub fn overhang(bend: F64) -> F64 { bend / 8.0 + graze }
+
 // Removes each cell whose center the edge passes over in this stroke, even at its very start or
 // end. `edge_at` says where the edge is at any moment in between.
 pub fn sweep(edit plate: Plate, stroke: Stroke, step: u16, edge_at: fn(F64) -> Edge) {
@@ -88,11 +92,15 @@ fn passes_over(stroke: Stroke, point: Point, edge_at: fn(F64) -> Edge) -> Bool {
     or passes_over(Stroke { ..stroke, before: middle }, point, edge_at)
 }
 
-// The first column and row whose centers are at or past this point. A stroke's box may stick out of
-// the plate, though its edge doesn't.
+// The first column and row whose centers are at or past this point. Clamping them to the plate
+// would lose cuts unnoticed.
 fn next_cell(plate: Plate, point: Point) -> (Int, Int) {
   at = plate.to_grid(point)
-  (next_center(at.x, 0, plate.width), next_center(at.y, 0, plate.width))
+  (some(column), some(row)) = (
+    at.x.ceil().to_int(0, plate.width),
+    at.y.ceil().to_int(0, plate.width),
+  ) else panic("the plate is too small for the cut")
+  (column, row)
 }
 
 // The first row or column from `first` on whose center is at or past this coordinate, or else
