@@ -58,13 +58,32 @@ fn is_snug(rotor: Rotor, pose: Pose) -> Bool {
   gaps(rotor, pose).all(gap => -tolerance <= gap <= tolerance)
 }
 
+// Whether the rotor is snug at every heading, and not just at the steps. In a phase, each gap is a
+// constant plus a sine wave of the heading. Three values fix such a curve, and it's nowhere in the
+// phase more than 3.5 times the largest of these three.
+pub fn fits_all_round(rotor: Rotor) -> Bool {
+  for phase in 0..rotor.arcs.size {
+    for sixths in [1.0, 3.0, 5.0] {
+      pose = solve_pose(rotor, heading_in_phase(rotor, phase, sixths / 6.0))
+      if not gaps(rotor, pose).all(gap => gap.abs() <= tolerance / 4.0) { return false }
+    }
+  }
+
+  true
+}
+
 // Returns the rotor's pose at each step of one turn. The last is the first again, a turn later.
+// The claims on the fit only say that it's checked here, since the prover can't follow sines.
 pub fn solve_turn(rotor: Rotor) -> List<Pose> {
   claim result.size == steps_per_turn + 1
   claim every pose in result { is_snug(rotor, pose) }
+  claim fits_all_round(rotor)
 
   poses = List.filled_by(steps_per_turn + 1, step => pose_at(rotor, F64(step)))
-  if not poses.all(pose => is_snug(rotor, pose)) { panic("the rotor doesn't fit its guide") }
+  if not (fits_all_round(rotor) and poses.all(pose => is_snug(rotor, pose))) {
+    panic("the rotor doesn't fit its guide")
+  }
+
   poses
 }
 

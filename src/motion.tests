@@ -48,6 +48,26 @@ test "every guide has a snug turn, even the largest" {
   expect (poses[0].center - poses[steps_per_turn].center).length() <= tolerance
 }
 
+test "so does any size, with any rounding" (sides: Sides, rounding: Rounding, micrometers: u32) {
+  side_length = 10_000.0 - F64(micrometers % 9_999_001) / 1000.0
+  expect fits_all_round(Rotor.new(Polygon { sides, side_length }, rounding))
+}
+
+// `fits_all_round` and `Pace` both rely on this.
+test "each side keeps to one arc for a whole phase, and then has another" (
+  sides: Sides,
+  phase: u16,
+) {
+  rotor = Rotor.new(Polygon { sides, side_length: 20.0 }, 0)
+  for angle in rotor.guide.side_angles() {
+    [first, last, next] = [0.000001, 0.999999, 1.000001].map(share => {
+      rotor.arc_facing(angle - heading_in_phase(rotor, Int(phase), share))
+    }) else panic("there are three arcs")
+
+    expect first == last and next.from != last.from
+  }
+}
+
 test "between two steps, the rotor has turned part of the way and is still snug" {
   rotor = Rotor.new(Polygon { sides: each(3, 4, 5, 64), side_length: 10_000.0 }, each(0, 40))
   pose = pose_at(rotor, 100.4)

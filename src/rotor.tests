@@ -1,4 +1,5 @@
 import ./geometry { Sides }
+import ./motion
 
 const square = Polygon { sides: 4, side_length: 20.0 }
 
@@ -28,4 +29,23 @@ test "the outline is closed and convex" (sides: Sides, rounding: Rounding) {
     expect arc.radius >= 0.0
     expect (arc.end() - arcs[(index + 1) % arcs.size].start()).length() < 1e-9
   }
+}
+
+// An arc that's slid along the outline still fits at its middle, and is at its worst at its ends.
+test "the fit is refused if one arc is just past the tolerance, even only at its ends" (
+  sides: Sides,
+  rounding: Rounding,
+  which: u16,
+) {
+  var rotor = Rotor.new(Polygon { sides, side_length: 20.0 }, rounding)
+  half_turned = pi / F64(rotor.arcs.size)
+  flaw = 1.01 * motion.tolerance * each(1.0, -1.0)
+  edit arc = rotor.arcs[Int(which) % rotor.arcs.size]
+  if each(true, false) {
+    arc.radius += flaw
+  } else {
+    arc.center += arc.from.rotate(direction(half_turned + pi / 2.0)).scale(flaw / half_turned.sin())
+  }
+
+  expect not motion.fits_all_round(rotor)
 }
