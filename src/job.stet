@@ -1,5 +1,6 @@
 // A rotor that's set up to drill a hole.
-import ./geometry { Polygon, direction }
+import vectors { vec2 }
+import ./geometry { Point, Polygon, direction }
 import ./motion { Pace, Pose }
 import ./plate { Plate, Resolution, only_loses_cells }
 import ./rotor { Rotor }
@@ -13,6 +14,8 @@ pub type Job {
   pub readonly hole: Polygon,
   pub readonly resolution: Resolution,
 }
+  // The rotor's center stays in the hole, so there's a safe tip at every angle.
+  claim overcut_at(@rotor, @hole, vec2(0.0, 0.0)) <= -motion.tolerance
 
 // The rotor's center would wander out of the hole, and take every cutting edge with it. Any side
 // longer than `shortest_side` would do.
@@ -21,39 +24,52 @@ pub data HoleTooSmall { shortest_side: F64 }
 // `hole_side` is the length of a side of the hole, which has the guide's shape and center.
 pub fn Job.new(take rotor: Rotor, hole_side: F64, resolution: Resolution) -> Job {
   poses = motion.solve_turn(rotor)
-  pace = Pace(rotor)
   hole = Polygon { sides: rotor.guide.sides, side_length: hole_side }
-  job = Job { rotor, poses, pace, hole, resolution }
-  center = Tip { distance: 0.0, degrees: 0.0 }
-  if not job.is_safe(center) {
-    needed_inradius = hole.inradius() + job.overcut(center) + motion.tolerance
+  overcut = overcut_at(rotor, hole, vec2(0.0, 0.0))
+  if not (overcut <= -motion.tolerance) {
+    needed_inradius = hole.inradius() + overcut + motion.tolerance
     fail HoleTooSmall { shortest_side: hole_side * needed_inradius / hole.inradius() }
   }
 
-  job
+  pace = Pace(rotor)
+  Job { rotor, poses, pace, hole, resolution }
+}
+
+fn overcut_at(rotor: Rotor, hole: Polygon, point: Point) -> F64 {
+  rotor.distance_outside(point) + rotor.guide.inradius() - hole.inradius()
 }
 
 // How far the tip ever gets past a side of the hole, which is negative if it stays inside. This is
 // exact for the whole turn, and depends on neither the steps nor the cells.
-pub fn Job.overcut(self, tip: Tip) -> F64 {
-  @rotor.distance_outside(tip.point()) + @rotor.guide.inradius() - @hole.inradius()
-}
+pub fn Job.overcut(self, tip: Tip) -> F64 { overcut_at(@rotor, @hole, tip.point()) }
 
 // Whether the tip stays in the hole, with the tolerance to spare. Its whole edge then does, since
 // the hole is convex and the rotor's center stays in it.
 pub fn Job.is_safe(self, tip: Tip) -> Bool { @overcut(tip) <= -motion.tolerance }
 
+pub spec fn are_safe(job: Job, tips: [Tip]) -> Bool {
+  every tip in tips { job.is_safe(tip) }
+}
+
 // Whether the tip leaves the hole by more than the tolerance. One that just grazes the hole's side
 // is accepted from the machinist, though it isn't safe enough to suggest.
 pub fn Job.cuts_outside(self, tip: Tip) -> Bool { @overcut(tip) > motion.tolerance }
 
-pub fn Job.any_cuts_outside(self, tips: [Tip]) -> Bool { tips.any(tip => @cuts_outside(tip)) }
+pub fn Job.any_cuts_outside(self, tips: [Tip]) -> Bool {
+  claim result == any tip in tips { @overcut(tip) > 0.000001 }
+
+  tips.any(tip => @cuts_outside(tip))
+}
 
 // Returns the safe tip that's farthest out at this angle, in whole micrometers.
 pub fn Job.longest_safe_tip(self, degrees: F64) -> Tip {
+  claim @is_safe(result)
+
   var safe = 0
   var too_long = (2000.0 * @hole.circumradius()).to_int() else panic("a hole's size is finite")
   while too_long - safe > 1 {
+    invariant @is_safe(Tip { distance: F64(safe) / 1000.0, degrees })
+
     middle = (safe + too_long) / 2
     if @is_safe(Tip { distance: F64(middle) / 1000.0, degrees }) {
       safe = middle
@@ -67,12 +83,16 @@ pub fn Job.longest_safe_tip(self, degrees: F64) -> Tip {
 
 // Returns the longest safe tip that's `offset` degrees past one of the rotor's corners.
 pub fn Job.tip_near_corner(self, corner: Int, offset: F64) -> Tip {
+  claim @is_safe(result)
+
   degrees = 360.0 * F64(corner) / F64(@rotor.corner_count()) + offset
   @longest_safe_tip(degrees.floor_mod(360.0).round_to(3))
 }
 
 // The usual bit, with a tip toward each of the rotor's corners.
 pub fn Job.corner_tips(self) -> List<Tip> {
+  claim are_safe(self, result)
+
   List.filled_by(@rotor.corner_count(), corner => @tip_near_corner(corner, 0.0))
 }
 

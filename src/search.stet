@@ -3,7 +3,7 @@
 // A longer edge cuts all that a shorter one at the same angle does, so only the longest safe tip at
 // each angle is worth trying. And over a whole turn each of the rotor's corners follows the same
 // path, so only the angles around one corner differ.
-import ./job { Job }
+import ./job { Job, are_safe }
 import ./plate { Plate }
 import ./tip { Tip }
 
@@ -14,6 +14,9 @@ const angles_per_side = 24
 pub type Trial { pub readonly tips: List<Tip>, pub readonly plate: Plate }
 
 pub fn Trial.new(job: Job, take tips: List<Tip>) -> Trial {
+  claim identical(result.tips, tips)
+  claim identical(result.plate, job.drill(result.tips))
+
   plate = job.drill(tips)
   Trial { tips, plate }
 }
@@ -22,8 +25,18 @@ pub fn Trial.new(job: Job, take tips: List<Tip>) -> Trial {
 // in number. Any safe tips are better than ones that cut outside the hole.
 pub fn suggest(job: Job, given: Trial) -> Trial? {
   claim if result is some(found) {
-    every tip in found.tips { job.overcut(tip) < 0.0 }
-      and every cell in found.plate.cells { cell is not :gouged(_) }
+    every tip in found.tips { job.overcut(tip) <= -0.000001 and not job.cuts_outside(tip) }
+  }
+
+  claim if result is some(found) {
+    min(1, given.tips.size) <= found.tips.size <= given.tips.size
+  }
+
+  claim if result is some(found) { identical(found.plate, job.drill(found.tips)) }
+
+  // This one is checked below, since only geometry says that a safe tip removes no cell outside.
+  claim if result is some(found) {
+    every cell in found.plate.cells { cell is not :gouged(_) }
   }
 
   claim if result is some(found) {
@@ -32,22 +45,34 @@ pub fn suggest(job: Job, given: Trial) -> Trial? {
 
   claim if job.any_cuts_outside(given.tips) { result is not none }
 
+  // She's never left with more uncut than if she'd just made each tip as long as is safe.
+  claim (result?.plate else given.plate).tally().uncut
+    <= job.drill(resize(job, given.tips)).tally().uncut
+
   // On a tie, the machinist keeps her own angles.
-  resized = Trial(job, given.tips.map(tip => job.longest_safe_tip(tip.degrees)))
+  resized = Trial(job, resize(job, given.tips))
   moved = Trial(job, choose_tips(job, given.tips.size))
   best = if moved.plate.tally().uncut < resized.plate.tally().uncut { moved } else { resized }
 
   tally = best.plate.tally()
-  if tally.gouged > 0 or not best.tips.all(tip => job.is_safe(tip)) {
-    panic("the search chose a tip that cuts outside the hole")
-  }
+  if tally.gouged > 0 { panic("a safe tip removed a cell outside the hole") }
 
   is_better = tally.uncut < given.plate.tally().uncut or job.any_cuts_outside(given.tips)
   if is_better { best } else { none }
 }
 
+fn resize(job: Job, tips: [Tip]) -> List<Tip> {
+  claim result.size == tips.size and are_safe(job, result)
+  claim every index, tip in tips { identical(result[index].degrees, tip.degrees) }
+
+  tips.map(tip => job.longest_safe_tip(tip.degrees))
+}
+
 // Chooses up to `count` tips. They go to the corners in turn, to share the load.
-fn choose_tips(job: Job, count: Int) -> List<Tip> {
+fn choose_tips(job: Job, count: Size) -> List<Tip> {
+  claim are_safe(job, result)
+  claim min(1, count) <= result.size <= count
+
   var tips = add_greedily(job, count)
   reconsider(job, edit tips)
 
@@ -60,7 +85,9 @@ fn choose_tips(job: Job, count: Int) -> List<Tip> {
 }
 
 // Adds each tip where it cuts the most of what the earlier ones leave, while that's anything.
-fn add_greedily(job: Job, count: Int) -> List<Tip> {
+fn add_greedily(job: Job, count: Size) -> List<Tip> {
+  claim are_safe(job, result) and result.size <= count
+
   var plate = job.drill([]), tips = List<Tip>()
   while tips.size < count {
     tip = best_tip(job, plate, tips.size, plate.tally().uncut) else break
@@ -74,6 +101,9 @@ fn add_greedily(job: Job, count: Int) -> List<Tip> {
 // An early tip was placed with no thought for the later ones, so this moves one tip at a time until
 // no move helps. Each move leaves fewer cells uncut, so it ends.
 fn reconsider(job: Job, edit tips: List<Tip>) {
+  claim tips.size == (old tips).size
+  claim if are_safe(job, old tips) { are_safe(job, tips) }
+
   var has_moved = tips.size > 1
   while has_moved {
     has_moved = false
@@ -90,6 +120,8 @@ fn reconsider(job: Job, edit tips: List<Tip>) {
 // Returns the tip near this corner that leaves the least of the plate uncut, if that's fewer cells
 // than `to_beat`. Of equally good tips, the nearest to the corner wins.
 fn best_tip(job: Job, plate: Plate, corner: Int, to_beat: Int) -> Tip? {
+  claim if result is some(tip) { job.is_safe(tip) }
+
   spacing = 180.0 / F64(job.rotor.corner_count() * angles_per_side)
   var best: Tip? = none, least_uncut = to_beat
   for index in 0..2 * angles_per_side {

@@ -1,4 +1,5 @@
 // Where a cutting tip sits on the rotor.
+import vectors { vec2 }
 import ./geometry { Point, direction }
 
 // `distance` is in millimeters from the rotor's center, and `degrees` go counterclockwise from its
@@ -23,8 +24,10 @@ pub Tip is Shown, FromText {
 // In radians. Degrees that differ by a whole turn give the same angle, to the last bit.
 pub fn Tip.angle(self) -> F64 { @degrees.floor_mod(360.0).to_radians() }
 
-// The tip's position in the rotor's own coordinates.
-pub fn Tip.point(self) -> Point { direction(@angle()).scale(@distance) }
+// The tip's position in the rotor's own coordinates. At distance 0, its angle makes no difference.
+pub fn Tip.point(self) -> Point {
+  if @distance == 0.0 { vec2(0.0, 0.0) } else { direction(@angle()).scale(@distance) }
+}
 
 test "a tip reads back as it's printed" (micrometers: u32, millidegrees: u32) {
   tip = Tip { distance: F64(micrometers) / 1000.0, degrees: F64(millidegrees % 360_000) / 1000.0 }
