@@ -295,3 +295,22 @@ test "a hole has to hold the center's path" {
   lens = Rotor(Polygon { sides: 3, side_length: 20.0 }, 0)
   expect Job(lens, 20.0 - 242.0 / 30.0, 12) fails HoleTooSmall { .. }
 }
+
+test "the smallest hole that's accepted is just large enough for the center's path" (
+  sides: Sides,
+  rounding: Rounding,
+) {
+  rotor = Rotor(Polygon { sides, side_length: 10_000.0 }, rounding)
+  var shortest = 0.0
+  _ = Job(rotor, 1e-9, 10) catch e { shortest = e.shortest_side }
+  expect Job(rotor, shortest * 0.9999, 10) fails HoleTooSmall { .. }
+  hole = Job(rotor, shortest * 1.0001, 10).hole
+
+  // The path repeats for each corner, so one lap is enough.
+  lap = List.filled_by(
+    400,
+    moment => model.center_after(rotor, F64(moment) / 400.0 / F64(sides - 1)),
+  )
+  nearest = lap.map(center => model.past_sides(hole, center)).max() else panic("a lap has points")
+  expect -0.001 * hole.inradius() - motion.tolerance < nearest < 0.0
+}

@@ -1,6 +1,8 @@
 import ./geometry { Polygon, Sides, direction }
+import ./model
 import ./motion
 import ./rotor { Rotor, Rounding }
+import ./setups { Setup, Spots }
 
 fn job_for(sides: Sides, rounding: Rounding, hole_side: F64) -> Job {
   Job(Rotor(Polygon { sides, side_length: 20.0 }, rounding), hole_side, 60)
@@ -47,7 +49,7 @@ test "a suggestion is no more tips, and none is ever seen outside the hole" (
   spots: [(u8, u8); 2],
 ) {
   rotor = Rotor(Polygon { sides, side_length: 20.0 }, rounding)
-  hole = Polygon { sides, side_length: 20.0 - F64(shrink) / 30.0 }
+  hole = Polygon { sides, side_length: 20.0 - F64(shrink) / each(30.0, 14.0) }
   job = Job(rotor, hole.side_length, 12) catch _ {
     // A hole is only refused if the rotor's center would wander out of it.
     expect motion.wander(motion.solve_turn(rotor)) >= hole.inradius() - motion.tolerance
@@ -65,6 +67,27 @@ test "a suggestion is no more tips, and none is ever seen outside the hole" (
     for pose in job.poses {
       at = pose.place(tip.point())
       expect normals.all(normal => at.dot(normal) < job.hole.inradius())
+    }
+  }
+}
+
+test "on any guide, a suggestion reads back as it's printed, and the model keeps it inside" (
+  setup: Setup,
+  spots: Spots,
+) {
+  job = setup.job()
+  found = suggest(job, Trial(job, spots.map(spot => spot.tip(job)))) else return
+  typed = found.tips.map(tip => Tip.read("{tip}") else panic("{tip} can't be typed in"))
+  expect typed == found.tips
+  expect typed.all(tip => tip.distance == (tip.distance * 1000.0).round() / 1000.0)
+
+  // A prime number of moments puts them between the steps.
+  for moment in 0..1009 {
+    turns = F64(moment) / 1009.0
+    center = model.center_after(job.rotor, turns)
+    for tip in typed {
+      along = direction(model.heading_after(turns) + tip.degrees.to_radians())
+      expect model.past_sides(job.hole, center + along.scale(tip.distance)) < -0.00000099
     }
   }
 }

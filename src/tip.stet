@@ -34,6 +34,12 @@ test "a tip reads back as it's printed" (micrometers: u32, millidegrees: u32) {
   expect Tip.read("{tip}") == tip
 }
 
+// A suggestion may keep the machinist's own angle, which can have any digits at all.
+test "so does any tip that can be typed" (distance: F64, degrees: F64) {
+  tip = Tip { distance: distance.abs(), degrees: each(degrees % 360.0, 1.0 / degrees % 360.0) }
+  if tip.distance.is_finite() and tip.degrees.is_finite() { expect Tip.read("{tip}") == tip }
+}
+
 test "a malformed tip is refused" {
   expect Tip.read(each("", "5", "5@", "@5", "-1@0", "5@361", "nan@0", "inf@0", "5@nan", "1@2@3"))
     is none
