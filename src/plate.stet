@@ -19,6 +19,16 @@ pub type Cell =
 pub fn Cell.is_removed(self) -> Bool { self is :cut(_) | :gouged(_) }
 fn Cell.is_in_hole(self) -> Bool { self is :uncut | :cut(_) }
 
+// What a cell becomes when an edge passes over it at this step. It stays on its side of the hole's
+// outline, and only the first pass counts.
+pub spec fn after_pass(cell: Cell, step: u16) -> Cell {
+  match cell {
+    :uncut => :cut(step)
+    :surround => :gouged(step)
+    :cut(_) | :gouged(_) => cell
+  }
+}
+
 // The cells are in rows of `width`, from the bottom left. `starting_total` is how many of them the
 // hole had before any was cut.
 pub type Plate {
@@ -27,15 +37,20 @@ pub type Plate {
   pub readonly cells: List<Cell>,
   pub readonly starting_total: Size,
 }
+  claim @cells.size == @width * @width
   claim @cells.count(cell => cell.is_in_hole()) == @starting_total
   claim every method { only_loses_cells(old self, self) }
 
-// A removed cell never returns, or changes the step that removed it.
+// A removed cell never returns, or changes the step that removed it. No cell moves, or changes
+// sides of the hole's outline.
 pub spec fn only_loses_cells(before: Plate, after: Plate) -> Bool {
   after.starting_total == before.starting_total
+    and after.width == before.width
+    and identical(after.cell_size, before.cell_size)
     and after.cells.size == before.cells.size
     and every index, cell in before.cells {
-      if cell is :cut(_) | :gouged(_) { after.cells[index] == cell }
+      after.cells[index].is_in_hole() == cell.is_in_hole()
+        and if cell is :cut(_) | :gouged(_) { after.cells[index] == cell }
     }
 }
 
@@ -65,6 +80,10 @@ fn cell_center(width: Int, cell_size: F64, row: Int, column: Int) -> Point {
   vec2(F64(column) - middle, F64(row) - middle).scale(cell_size)
 }
 
+pub spec fn Plate.at(self, row: Int, column: Int) -> Cell {
+  @cells.get(row * @width + column) else :surround
+}
+
 // Where a cell's center is, in millimeters.
 pub fn Plate.center(self, row: Size, column: Size) -> Point {
   cell_center(@width, @cell_size, row, column)
@@ -82,6 +101,17 @@ pub fn Plate.area(self, cell_count: Int) -> F64 { F64(cell_count) * @cell_size *
 pub fn Plate.remove(edit self, row: Size, column: Size, step: u16) {
   require row < @width, column < @width
 
+  claim every y in 0..@width {
+    every x in 0..@width {
+      @at(y, x)
+        == if y == row and x == column {
+          after_pass((old self).at(y, x), step)
+        } else {
+          (old self).at(y, x)
+        }
+    }
+  }
+
   index = row * @width + column
   match @cells[index] {
     :uncut => @cells[index] = :cut(step)
@@ -95,6 +125,7 @@ pub data Tally { cut: Size, uncut: Size, gouged: Size }
 
 pub fn Plate.tally(self) -> Tally {
   claim result.cut + result.uncut == @starting_total
+  claim result.uncut == @cells.count(cell => cell.is_in_hole() and not cell.is_removed())
   claim (result.gouged == 0) == every cell in @cells { cell is not :gouged(_) }
 
   Tally {

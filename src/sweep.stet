@@ -1,7 +1,7 @@
 // Removes the cells that a straight cutting edge passes over.
 import vectors { vec2 }
 import ./geometry { Point }
-import ./plate { Plate, only_loses_cells }
+import ./plate { Plate, after_pass, only_loses_cells }
 
 // An edge that comes this near to a cell's center, in millimeters, passes over it. That's more than
 // the rounding in a pose, so no cell slips between a turn's end and its start. And it's much less
@@ -35,12 +35,20 @@ fn Stroke.stray(self) -> F64 { @bend * @duration() * @duration() / 8.0 }
 // plate has to reach that far.
 pub fn overhang(bend: F64) -> F64 { bend / 8.0 + graze }
 
-// Removes each cell whose center the edge passes over in this stroke, even at its very start or
-// end. `edge_at` says where the edge is at any moment in between.
-pub fn sweep(edit plate: Plate, stroke: Stroke, step: u16, edge_at: fn(F64) -> Edge) {
-  claim only_loses_cells(old plate, plate)
+// The cells that are near enough to a stroke to be worth a look. The edge stays in a box around its
+// two positions, and also in a thin band along the first of them. This is in the grid's units.
+type Nearby {
+  first_row: Size,
+  end_row: Size,
+  first_column: Size,
+  end_column: Size,
+  root: Point,
+  along: Point,
+  near_side: F64,
+  far_side: F64,
+}
 
-  // The edge stays in a box around its two positions.
+fn Nearby.new(plate: Plate, stroke: Stroke) -> Nearby {
   Stroke { before, after, .. } = stroke
   margin = stroke.stray() + graze
   low = before.root.min(before.tip()).min(after.root).min(after.tip())
@@ -48,28 +56,85 @@ pub fn sweep(edit plate: Plate, stroke: Stroke, step: u16, edge_at: fn(F64) -> E
   (first_column, first_row) = next_cell(plate, low - vec2(margin, margin))
   (end_column, end_row) = next_cell(plate, high + vec2(margin, margin))
 
-  // It also stays in a thin band along the first of them, whose sides are these many cells away.
   root_moved = before.to_own(after.root).y
   tip_moved = before.to_own(after.tip()).y
-  near_side = (min(min(root_moved, tip_moved), 0.0) - margin) / plate.cell_size
-  far_side = (max(max(root_moved, tip_moved), 0.0) + margin) / plate.cell_size
+  Nearby {
+    first_row,
+    end_row,
+    first_column,
+    end_column,
+    root: plate.to_grid(before.root),
+    along: before.along,
+    near_side: (min(min(root_moved, tip_moved), 0.0) - margin) / plate.cell_size,
+    far_side: (max(max(root_moved, tip_moved), 0.0) + margin) / plate.cell_size,
+  }
+}
 
-  root = plate.to_grid(before.root)
-  for row in first_row..end_row {
-    // A level band's sides meet the row at infinity, so the box alone limits its columns.
-    rise = before.along.x * (F64(row) - root.y)
-    one = next_center(root.x + (rise - near_side) / before.along.y, first_column, end_column)
-    other = next_center(root.x + (rise - far_side) / before.along.y, first_column, end_column)
-    for column in min(one, other)..max(one, other) {
-      if plate.cells[row * plate.width + column].is_removed() { continue }
-      if passes_over(stroke, plate.center(row, column), edge_at) { plate.remove(row, column, step) }
+// The first column of this row that's in the band, and the one after the last.
+fn Nearby.columns(self, row: Int) -> (Int, Int) {
+  // A level band's sides meet the row at infinity, so the box alone limits its columns.
+  rise = @along.x * (F64(row) - @root.y)
+  one = next_center(@root.x + (rise - @near_side) / @along.y, @first_column, @end_column)
+  other = next_center(@root.x + (rise - @far_side) / @along.y, @first_column, @end_column)
+  (min(one, other), max(one, other))
+}
+
+pub spec fn is_nearby(plate: Plate, stroke: Stroke, row: Int, column: Int) -> Bool {
+  nearby = Nearby(plate, stroke)
+  nearby.first_row <= row < nearby.end_row
+    and nearby.columns(row).0 <= column < nearby.columns(row).1
+}
+
+// Up to the cell at `end`, each nearby cell that's passed has been removed. The rest are unchanged.
+spec fn is_swept(
+  before: Plate,
+  after: Plate,
+  stroke: Stroke,
+  step: u16,
+  end: (Int, Int),
+  is_passed: fn(Point) -> Bool,
+) -> Bool {
+  every row in 0..before.width {
+    every column in 0..before.width {
+      cell = before.at(row, column)
+      is_done = row < end.0 or row == end.0 and column < end.1
+      is_cut = is_done
+        and not cell.is_removed()
+        and is_nearby(before, stroke, row, column)
+        and is_passed(before.center(row, column))
+      after.at(row, column) == if is_cut { after_pass(cell, step) } else { cell }
     }
   }
 }
 
-// Follows the point in the edge's own coordinates. If the stroke's ends don't settle whether it
+// Removes each cell whose center the edge passes over in this stroke. It asks `is_passed` about the
+// nearby ones, which is `passes_over` for the edge's own motion.
+pub fn sweep(edit plate: Plate, stroke: Stroke, step: u16, is_passed: fn(Point) -> Bool) {
+  claim only_loses_cells(old plate, plate)
+  claim is_swept(old plate, plate, stroke, step, (plate.width, 0), is_passed)
+
+  nearby = Nearby(plate, stroke)
+  for row in nearby.first_row..nearby.end_row {
+    invariant only_loses_cells(old plate, plate)
+    invariant is_swept(old plate, plate, stroke, step, (row, 0), is_passed)
+
+    (first, end) = nearby.columns(row)
+    for column in first..end {
+      invariant only_loses_cells(old plate, plate)
+      invariant is_swept(old plate, plate, stroke, step, (row, column), is_passed)
+
+      if plate.cells[row * plate.width + column].is_removed() { continue }
+      if is_passed(plate.center(row, column)) { plate.remove(row, column, step) }
+    }
+  }
+}
+
+// Whether the edge passes over the point in this stroke, even at its very start or end. `edge_at`
+// says where the edge is at any moment in between.
+//
+// It follows the point in the edge's own coordinates. If the stroke's ends don't settle whether it
 // meets the edge, this looks at each half of the stroke.
-fn passes_over(stroke: Stroke, point: Point, edge_at: fn(F64) -> Edge) -> Bool {
+pub fn passes_over(stroke: Stroke, point: Point, edge_at: fn(F64) -> Edge) -> Bool {
   Stroke { before, after, .. } = stroke
   start = before.to_own(point)
   end = after.to_own(point)

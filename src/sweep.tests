@@ -5,7 +5,7 @@ fn cells_cut(steps: Int, bend: F64, edge_at: fn(F64) -> Edge) -> Int {
   var plate = Plate.new(Polygon { sides: 4, side_length: 20.0 }, 10, 0.0)
   for step in 1..=steps {
     stroke = Stroke { before: edge_at(F64(step - 1)), after: edge_at(F64(step)), bend }
-    sweep(edit plate, stroke, u16(step), edge_at)
+    sweep(edit plate, stroke, u16(step), point => passes_over(stroke, point, edge_at))
   }
 
   plate.tally().cut
