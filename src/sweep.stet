@@ -22,6 +22,12 @@ fn Edge.to_own(self, point: Point) -> Point {
   vec2(@along.dot(point - @root), @along.cross(point - @root))
 }
 
+// Whether the point is on the edge, or within 0.00000001 mm of it.
+spec fn Edge.is_on(self, point: Point) -> Bool {
+  own = @to_own(point)
+  -0.00000001 <= own.y <= 0.00000001 and -0.00000001 <= own.x <= @length + 0.00000001
+}
+
 // An edge's move from one moment to another. `bend` bounds the acceleration, in millimeters per
 // step squared, of the edge's points, and of the cells that it meets as they're seen from the edge.
 pub data Stroke { before: Edge, after: Edge, bend: F64 }
@@ -30,6 +36,27 @@ fn Stroke.duration(self) -> F64 { @after.moment - @before.moment }
 
 // The farthest that such a point can be from where a steady, straight move would have it.
 fn Stroke.stray(self) -> F64 { @bend * @duration() * @duration() / 8.0 }
+
+// Whether the point starts and ends off the same side or end of the edge, too far to stray within
+// 0.0000001 mm of it. The limit of 10 km keeps rounding smaller than that.
+spec fn Stroke.is_clear_of(self, point: Point) -> Bool {
+  (start, end) = (@before.to_own(point), @after.to_own(point))
+  (stray, length) = (@stray(), @before.length)
+  if not (0.0 <= stray <= 1e7
+      and 0.0 <= length <= 1e7
+      and start.x.abs() <= 1e7
+      and start.y.abs() <= 1e7
+      and end.x.abs() <= 1e7
+      and end.y.abs() <= 1e7) {
+    return false
+  }
+
+  room = stray + 0.0000001
+  (start.y > room and end.y > room)
+    or (start.y < -room and end.y < -room)
+    or (start.x < -room and end.x < -room)
+    or (start.x > length + room and end.x > length + room)
+}
 
 // How far past an edge's two positions the sweep looks for cells, in a stroke of one step. The
 // plate has to reach that far.
@@ -135,6 +162,9 @@ pub fn sweep(edit plate: Plate, stroke: Stroke, step: u16, is_passed: fn(Point) 
 // It follows the point in the edge's own coordinates. If the stroke's ends don't settle whether it
 // meets the edge, this looks at each half of the stroke.
 pub fn passes_over(stroke: Stroke, point: Point, edge_at: fn(F64) -> Edge) -> Bool {
+  claim if stroke.before.is_on(point) { result }
+  claim if stroke.is_clear_of(point) { not result }
+
   Stroke { before, after, .. } = stroke
   start = before.to_own(point)
   end = after.to_own(point)
@@ -144,6 +174,10 @@ pub fn passes_over(stroke: Stroke, point: Point, edge_at: fn(F64) -> Edge) -> Bo
   overshoot = (end - start).map(moved => max(stroke.stray() - moved.abs() / 4.0, 0.0))
   low = start.min(end) - overshoot
   high = start.max(end) + overshoot
+  prove if stroke.is_clear_of(point) { 0.0 <= overshoot.x <= stroke.stray() }
+  prove if stroke.is_clear_of(point) { 0.0 <= overshoot.y <= stroke.stray() }
+  proof stays_clear(start.y, end.y, overshoot.y, stroke.stray(), 0.0)
+  proof stays_clear(start.x, end.x, overshoot.x, stroke.stray(), before.length)
   if low.y > graze or high.y < -graze or high.x < -graze or low.x > before.length + graze {
     return false
   }
@@ -155,6 +189,22 @@ pub fn passes_over(stroke: Stroke, point: Point, edge_at: fn(F64) -> Edge) -> Bo
   middle = edge_at((before.moment + after.moment) / 2.0)
   passes_over(Stroke { ..stroke, after: middle }, point, edge_at)
     or passes_over(Stroke { ..stroke, before: middle }, point, edge_at)
+}
+
+// Rounding can't bring a coordinate that's clear of the range from 0 to `length` into it.
+proof fn stays_clear(start: F64, end: F64, overshoot: F64, stray: F64, length: F64) {
+  spec fits = 0.0 <= overshoot <= stray
+    and stray <= 1e7
+    and 0.0 <= length <= 1e7
+    and start.abs() <= 1e7
+    and end.abs() <= 1e7
+  spec room = stray + 0.0000001
+  claim if fits and start > room and end > room { min(start, end) - overshoot > graze }
+  claim if fits and start > length + room and end > length + room {
+    min(start, end) - overshoot > length + graze
+  }
+
+  claim if fits and start < -room and end < -room { max(start, end) + overshoot < -graze }
 }
 
 // The first column and row whose centers are at or past this point. Clamping them to the plate

@@ -1,3 +1,4 @@
+import math { pi }
 import ./geometry { Polygon, direction }
 
 // Returns how many cells an edge cuts in some steps. They're centered on the odd millimeters.
@@ -64,4 +65,39 @@ test "an edge's ends follow their curves, whether those take in a cell or go aro
     9.0,
     moment => upright(moment, 2.0 * moment, 4.0 * lift * moment * (1.0 - moment)),
   ) == cut
+}
+
+// An edge whose root is thrown along a parabola, while it turns steadily by up to half a radian.
+data Throw { root: (i8, i8), velocity: (i8, i8), pull: (i8, i8), angle: i8, spin: i8, length: u8 }
+
+fn millimeters(sixty_fourths: (i8, i8)) -> Point {
+  vec2(F64(sixty_fourths.0), F64(sixty_fourths.1)).scale(1.0 / 64.0)
+}
+
+fn Throw.edge_at(self, moment: F64) -> Edge {
+  velocity = millimeters(@velocity) + millimeters(@pull).scale(moment / 2.0)
+  Edge {
+    moment,
+    root: millimeters(@root) + velocity.scale(moment),
+    along: direction(F64(@angle) * pi / 128.0 + F64(@spin) / 256.0 * moment),
+    length: F64(@length) / 32.0,
+  }
+}
+
+// The claims take `Nearby` on trust, so this asks about every cell of the plate.
+test "each cell that an edge passes over is nearby" (throw: Throw) {
+  var plate = Plate.new(Polygon { sides: 4, side_length: 20.0 }, 41, 20.0)
+
+  // No cell is 40 mm from the root.
+  spin = F64(throw.spin).abs() / 256.0
+  pull = millimeters(throw.pull).length()
+  speed = millimeters(throw.velocity).length() + pull
+  bend = 40.0 * spin * spin + 2.0 * speed * spin + pull
+
+  stroke = Stroke { before: throw.edge_at(0.0), after: throw.edge_at(1.0), bend }
+  sweep(edit plate, stroke, 1, point => passes_over(stroke, point, moment => throw.edge_at(moment)))
+  for index, cell in plate.cells {
+    center = plate.center(index / plate.width, index % plate.width)
+    expect cell.is_removed() == passes_over(stroke, center, moment => throw.edge_at(moment))
+  }
 }
