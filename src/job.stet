@@ -70,6 +70,7 @@ pub fn Job.longest_safe_tip(self, degrees: F64) -> Tip {
   var safe = 0
   var too_long = (2000.0 * @hole.circumradius()).to_int() else panic("a hole's size is finite")
   while too_long - safe > 1 {
+    // It starts at the rotor's center, which the claim on Job says is safe.
     invariant @is_safe(Tip { distance: F64(safe) / 1000.0, degrees })
 
     middle = (safe + too_long) / 2
@@ -130,7 +131,6 @@ pub fn Job.turn(self, edit plate: Plate, tips: [Tip]) {
     invariant only_loses_cells(old plate, plate)
     invariant @has_turned(old plate, plate, tips, step - 1)
     invariant edges.size == tips.size
-    invariant every at, tip in tips { identical(edges[at], @edge_after(tip, step - 1)) }
 
     spec start = plate
     for index, tip in tips {

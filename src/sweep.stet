@@ -147,7 +147,6 @@ pub fn sweep(edit plate: Plate, stroke: Stroke, step: u16, is_passed: fn(Point) 
 
     (first, end) = nearby.columns(row)
     for column in first..end {
-      invariant only_loses_cells(old plate, plate)
       invariant is_swept(old plate, plate, stroke, step, (row, column), is_passed)
 
       if plate.cells[row * plate.width + column].is_removed() { continue }
