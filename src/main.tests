@@ -270,14 +270,14 @@ test "the picture shows the cells that the report counts" (
   rounding: Rounding,
   cells: FewCells,
   shrink: u8,
-  spot: (u8, u8),
+  spots: [(u8, u8); 2],
 ) with scenarios {
   // Any rotor's center stays in these holes, and the longest of the tips is within their limit.
   hole = 20.0 - F64(shrink) / 50.0
-  tip = "{F64(spot.0) / 15.0}@{spot.1}"
+  tips = spots[..each(1, 2)].map(spot => "--tip {F64(spot.0) / 15.0}@{spot.1}").join(" ")
   with_tool(
     () => expect_picture_matches_report(
-      "--sides {sides} --rounding {rounding} --cells {cells} --hole {hole} --tip {tip}"
+      "--sides {sides} --rounding {rounding} --cells {cells} --hole {hole} {tips}"
     )
   )
 }

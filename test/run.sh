@@ -27,3 +27,7 @@ grep -q 'Uncut: .*(1.23%), 12296 cells' report
 drill --sides 64 --guide 10000 --cells 1000
 drill --sides 3 --guide 1 --cells 1000 --tip 2@0
 grep -q 'mm past the hole' report
+
+# The smallest hole in the largest guide, where an edge strays by most of a cell between two steps.
+drill --sides 64 --guide 10000 --hole 3 --cells 200 --tip 62@0
+grep -q 'Uncut: .*, 0 cells' report
