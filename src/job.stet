@@ -204,7 +204,8 @@ spec fn Job.edge_after(self, tip: Tip, steps: Int) -> Edge {
   edge_of(tip, @poses[steps], F64(steps))
 }
 
-fn Job.passes_over(self, tip: Tip, stroke: Stroke, point: Point) -> Bool {
+// This is asked about every nearby cell, and a run takes a fifth longer if it isn't inline.
+inline fn Job.passes_over(self, tip: Tip, stroke: Stroke, point: Point) -> Bool {
   sweep.passes_over(stroke, point, moment => edge_of(tip, motion.pose_at(@rotor, moment), moment))
 }
 
