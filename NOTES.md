@@ -29,7 +29,8 @@
   so does coming within 0.00000001 mm.
 - A tip at distance 0 has no edge, and cuts nothing.
 - Tips that cut outside the hole are still drilled. That area is drawn in red and reported apart, and
-  is no part of the total. Passing the hole's side by 0.000001 mm or less isn't counted as outside.
+  is no part of the total. Passing the hole's side by 0.000001 mm or less isn't counted as outside,
+  or drawn in red.
 - A tip is refused if it's farther out than twice the distance from the hole's center to a corner,
   rounded up to a millimeter.
 - A hole is refused if the rotor's center would wander out of it, since no tip could then be safe.

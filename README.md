@@ -31,24 +31,41 @@ in cells, so more cells give finer figures. Most runs take a second or two, but 
 slow on that many cells too. It exits with 2 for bad options, and 1 if it can't write.
 
 ## What's certain
-**Proved:**
-- As the rotor turns, a removed cell never returns.
+**Proved,** for any run that finishes:
+- As the rotor turns, a removed cell never returns, and no cell enters or leaves the hole.
 - The counts of cut and uncut cells always add up to the hole's starting total.
+- A turn leaves out no step and no tip. A cell is removed just if, in some step, the program finds it
+  near a tip's edge and finds that the edge passes over it. That finding always takes in a nearby
+  center that's on the edge as the step starts, and never one that stays well clear. The rest of it,
+  and which cells count as near, are only tested.
+- A suggested tip clears the hole's sides by 0.000001 mm, going by a formula that covers the whole
+  turn. The formula is only tested.
+- A suggestion has at least one tip and no more than you gave, and its cells are those that its tips
+  cut.
+- You always get a suggestion if, by that formula, your tips cut outside the hole. And you're never
+  left with more uncut than if each of your tips kept its angle and got the safe length that the
+  program finds for it. That it's the longest safe length is only tested.
 
 **Checked on every run,** before anything is saved or printed:
-- The rotor touches every side and crosses none, within 0.000001 mm, at each quarter of a degree.
-- A suggested tip stays inside the hole, by a formula that covers the whole turn, and removes no cell
-  outside it.
-- A suggestion leaves fewer cells uncut than your tips do, unless yours cut outside the hole. In that
-  case you always get one.
+- The rotor touches every side and crosses none, within 0.000001 mm, all the way round. Three headings
+  for each arc settle those in between, by an argument in src/motion.stet that isn't proved.
+- The plate is large enough for every cut, so that none is lost off its border.
+- A suggestion removes no cell outside the hole.
+- A suggestion leaves fewer cells uncut than your tips do, unless yours cut outside the hole.
+
+If one of the first three failed, the program would stop. If the last fails, nothing is suggested.
 
 **Only tested:**
-- The geometry that those checks rely on, and the fit between the quarter degrees.
-- That every cell whose center an edge passes over is removed, and no other. The tests aim edges at
-  cells, at any moment of the turn, and compare with a slow model, a round rotor's exact circle and
-  the Reuleaux triangle's known area.
+- The geometry that those proofs and checks rely on, and that the checks don't stop a valid run.
+- That every cell whose center an edge really passes over is removed, and no other. The tests aim
+  edges at cells, at any moment of the turn, and compare with a slow model, for several tips and holes
+  of any size. They also use a round rotor's exact circle and the Reuleaux triangle's known area.
+- The bound on how far an edge strays between two steps. It's worked out from the rotor's arcs, and
+  tested on guides with every number of sides.
+- Which cells are in the hole, including the one on a triangle's apex, and which holes are refused.
 - That a tip cuts the same cells at 0, 360 and -360 degrees.
 - That a suggestion cuts the same when you type it back in.
-- That the report and the picture show the cells that were counted.
+- That the report and the picture show the cells that were counted. The tests count the cells in the
+  saved picture, and compare them with the printed report.
 
 The search tries a fixed set of angles, so its tips may not be the best possible.
