@@ -282,19 +282,22 @@ test "the picture shows the cells that the report counts" (
   )
 }
 
-// Each of these tips removes the cell on the apex, but only the last passes the hole's side by more
-// than the tolerance.
-test "the picture has no red where the report has nothing outside" with scenarios {
-  (tips, outside) = each(
-    ("8.660254037844386@0", "nothing"),
-    ("8.660255@0", "nothing"),
+// The first tip stops just short of the cell on the apex, and the others remove it. Only the last
+// passes the hole's side by more than the tolerance.
+test "a cell outside the hole is counted and drawn, even if a tip only grazes it" with scenarios {
+  (tip, outside) = each(
+    ("8.660254@0", "nothing"),
+    ("8.660254037844386@0", "0.109 mm², up to 0.001 mm past the hole"),
+    ("8.660255@0", "0.109 mm², up to 0.001 mm past the hole"),
     ("8.660256@0", "0.109 mm², up to 0.001 mm past the hole"),
   )
 
-  options = "--sides 3 --cells 35 --tip {tips}"
+  options = "--sides 3 --cells 35 --tip {tip}"
   with_tool(() => {
     expect_picture_matches_report(options)
-    expect between(drill(options).stdout, "Outside: ", "\n") == outside
+    stdout = drill(options).stdout
+    expect between(stdout, "Outside: ", "\n") == outside
+    expect stdout.contains("Suggested tips: --tip 8.66@0\n") == (outside != "nothing")
   })
 }
 
