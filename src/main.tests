@@ -2,6 +2,7 @@
 import server/scenarios { CommandResult, read_file, run_command }
 import ./material
 import ./readback { between, decimal, paints, whole }
+import ./setups { GuideSize }
 
 fn with_tool(scene: fn()) { scenarios.run(main, autostart: false, scene) }
 
@@ -298,6 +299,29 @@ test "a cell outside the hole is counted and drawn, even if a tip only grazes it
     stdout = drill(options).stdout
     expect between(stdout, "Outside: ", "\n") == outside
     expect stdout.contains("Suggested tips: --tip 8.66@0\n") == (outside != "nothing")
+  })
+}
+
+// Chance seldom makes a tip graze the hole, so these end within a few tolerances of a lens's own
+// corner. That runs along the sides, and on an odd grid it meets the cell on the apex.
+test "the picture shows every removed cell as gone, however slightly a tip leaves the hole" (
+  size: GuideSize,
+  fewest: FewCells,
+  excess: i8,
+) with scenarios {
+  cells = fewest + each(0, 1)
+  side_length = size.side_length
+  job = Job(Rotor(Polygon { sides: 3, side_length }, 0), side_length, cells)
+  tip = Tip { distance: side_length * 3.0.sqrt() / 4.0 + F64(excess) * 2e-8, degrees: 0.0 }
+  plate = job.drill([tip])
+  with_tool(() => {
+    expect_picture_matches_report("--sides 3 --guide {side_length} --cells {cells} --tip {tip}")
+    saved = read_file("out.svg") else panic("there's no picture")
+    painted = paints(between(saved, "<g id=\"cells0\">", "</g>"), plate.width)
+    for index, cell in plate.cells {
+      is_gone = painted.get(index) is some(paint) and paint.color != material.leftover_color
+      expect is_gone == cell.is_removed()
+    }
   })
 }
 

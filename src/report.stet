@@ -44,6 +44,11 @@ pub fn area(plate: Plate, cell_count: Int) -> Text { "{plate.area(cell_count).to
 
 // Says what the tips cut outside the hole, if they cut anything there.
 pub fn damage(job: Job, trial: Trial) -> Text? {
+  // "Nothing" is never said of tips that removed a cell there.
+  claim if result is none {
+    every cell in trial.plate.cells { cell is not :gouged(_) }
+  }
+
   worst = try trial.tips.max_by(tip => job.overcut(tip))
   if not job.cuts_outside(worst) { return none }
 

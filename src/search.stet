@@ -44,6 +44,7 @@ pub fn suggest(job: Job, given: Trial) -> Trial? {
   }
 
   claim if job.any_cuts_outside(given.tips) { result is not none }
+  claim if given.plate.tally().gouged > 0 { result is not none }
 
   // She's never left with more uncut than if she'd just made each tip as long as is safe.
   claim (result?.plate else given.plate).tally().uncut
