@@ -1,10 +1,7 @@
 # Notes
 
 ## Open questions about the spec
-- **How should a grazed cell be drawn?** A tip that passes the hole's side by 0.000001 mm or less can
-  still remove a cell whose center is just outside, as `--sides 3 --cells 35 --tip 8.660255@0` does on
-  the apex. The report doesn't count that as outside, so by rule 6 the picture doesn't mark it, and it
-  looks like the plate around it. If rule 7 should show it as gone, the report has to count it too.
+None.
 
 ## Rules that must always hold
 1. The rotor touches every side of the guide and crosses none, within 0.000001 mm, all the way round.
@@ -29,8 +26,8 @@
   so does coming within 0.00000001 mm.
 - A tip at distance 0 has no edge, and cuts nothing.
 - Tips that cut outside the hole are still drilled. That area is drawn in red and reported apart, and
-  is no part of the total. Passing the hole's side by 0.000001 mm or less isn't counted as outside,
-  or drawn in red.
+  is no part of the total. Passing the hole's side by 0.000001 mm or less only counts as outside if it
+  removes a cell there, such as the one on a triangle's apex. That's reported as up to 0.001 mm.
 - A tip is refused if it's farther out than twice the distance from the hole's center to a corner,
   rounded up to a millimeter.
 - A hole is refused if the rotor's center would wander out of it, since no tip could then be safe.

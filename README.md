@@ -42,9 +42,12 @@ slow on that many cells too. It exits with 2 for bad options, and 1 if it can't 
   turn. The formula is only tested.
 - A suggestion has at least one tip and no more than you gave, and its cells are those that its tips
   cut.
-- You always get a suggestion if, by that formula, your tips cut outside the hole. And you're never
-  left with more uncut than if each of your tips kept its angle and got the safe length that the
-  program finds for it. That it's the longest safe length is only tested.
+- You always get a suggestion if your tips remove a cell outside the hole, or by that formula pass
+  its side by more than 0.000001 mm. And you're never left with more uncut than if each of your tips
+  kept its angle and got the safe length that the program finds for it. That it's the longest safe
+  length is only tested.
+- If a cell outside the hole is removed, the program works out an area for the "Outside" line, and
+  doesn't pass it as nothing. That the area is right, and is printed and drawn, is only tested.
 
 **Checked on every run,** before anything is saved or printed:
 - The rotor touches every side and crosses none, within 0.000001 mm, all the way round. Three headings
@@ -66,6 +69,6 @@ If one of the first three failed, the program would stop. If the last fails, not
 - That a tip cuts the same cells at 0, 360 and -360 degrees.
 - That a suggestion cuts the same when you type it back in.
 - That the report and the picture show the cells that were counted. The tests count the cells in the
-  saved picture, and compare them with the printed report.
+  saved picture, and compare them with the printed report, and with the plate where a tip grazes it.
 
 The search tries a fixed set of angles, so its tips may not be the best possible.

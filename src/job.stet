@@ -54,7 +54,7 @@ pub spec fn are_safe(job: Job, tips: [Tip]) -> Bool {
 }
 
 // Whether the tip leaves the hole by more than the tolerance. One that just grazes the hole's side
-// is accepted from the machinist, though it isn't safe enough to suggest.
+// isn't safe enough to suggest, and may still remove a cell outside: see `Trial.cuts_outside`.
 pub fn Job.cuts_outside(self, tip: Tip) -> Bool { @overcut(tip) > motion.tolerance }
 
 pub fn Job.any_cuts_outside(self, tips: [Tip]) -> Bool {

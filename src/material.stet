@@ -46,16 +46,14 @@ fn trace_layers(plate: Plate) -> Map<Layer, Text> {
 }
 
 // Draws the cells in millimeters, over a background that stands for the whole plate. Each removed
-// cell shows from its frame on, and the leftover ones light up when the cutting is over. Those
-// outside the hole only show if the report counts them, which is when a tip `cuts_outside`.
-pub fn draw(plate: Plate, timeline: Timeline, cuts_outside: Bool) -> Text {
+// cell shows from its frame on, and the leftover ones light up when the cutting is over.
+pub fn draw(plate: Plate, timeline: Timeline) -> Text {
   var layers = ""
   for layer, path in trace_layers(plate) {
     (color, frame) = match layer {
       :untouched => continue
       :leftover => (leftover_color, last_cutting_frame(plate))
       :cut(frame) => (cut_color, frame)
-      :gouged(_) if not cuts_outside => continue
       :gouged(frame) => (gouge_color, frame)
     }
 

@@ -83,8 +83,7 @@ fn scene(job: Job, tips: [Tip], cells: Str, pixel: F64) -> Text {
 
 // `id` names the panel's cells, which are drawn once and used again in the close-up.
 fn main_view(job: Job, trial: Trial, id: Str, window: Window, timeline: Timeline) -> Text {
-  cuts_outside = job.any_cuts_outside(trial.tips)
-  cells = "<g id=\"{id}\">{material.draw(trial.plate, timeline, cuts_outside)}</g>"
+  cells = "<g id=\"{id}\">{material.draw(trial.plate, timeline)}</g>"
   drawing = scene(job, trial.tips, cells, window.size / F64(panel_width))
   view(0, main_top, panel_width, window, plate_color, drawing)
 }
@@ -116,12 +115,7 @@ fn inset(x: Int, window: Window, background: Str, drawing: Str, caption: Str) ->
 fn legend(job: Job, trial: Trial) -> Text {
   plate = trial.plate
   tally = plate.tally()
-  outside = if job.any_cuts_outside(trial.tips) {
-    report.area(plate, tally.gouged)
-  } else {
-    "nothing"
-  }
-
+  outside = if trial.cuts_outside(job) { report.area(plate, tally.gouged) } else { "nothing" }
   rows: List<(Str, Str, Text)> = [
     (material.cut_color, "Cut", report.amount(plate, tally.cut)),
     (material.leftover_color, "Left uncut", report.amount(plate, tally.uncut)),

@@ -49,10 +49,10 @@ pub fn damage(job: Job, trial: Trial) -> Text? {
     every cell in trial.plate.cells { cell is not :gouged(_) }
   }
 
-  worst = try trial.tips.max_by(tip => job.overcut(tip))
-  if not job.cuts_outside(worst) { return none }
+  if not trial.cuts_outside(job) { return none }
+  worst = trial.tips.map(tip => job.overcut(tip)).max() else panic("it takes a tip to cut")
 
   // Rounding up keeps a slight overcut from reading as none.
-  depth = ((job.overcut(worst) - motion.tolerance) * 1000.0).ceil() / 1000.0
+  depth = max(((worst - motion.tolerance) * 1000.0).ceil(), 1.0) / 1000.0
   "{area(trial.plate, trial.plate.tally().gouged)}, up to {depth.to_fixed(3)} mm past the hole"
 }

@@ -21,6 +21,11 @@ pub fn Trial.new(job: Job, take tips: List<Tip>) -> Trial {
   Trial { tips, plate }
 }
 
+// Whether a tip leaves the hole by more than the tolerance, or by less but removes a cell there.
+pub fn Trial.cuts_outside(self, job: Job) -> Bool {
+  job.any_cuts_outside(@tips) or @plate.tally().gouged > 0
+}
+
 // Returns safe tips that do better than the given ones, or none if it finds none. They're no more
 // in number. Any safe tips are better than ones that cut outside the hole.
 pub fn suggest(job: Job, given: Trial) -> Trial? {
@@ -40,7 +45,9 @@ pub fn suggest(job: Job, given: Trial) -> Trial? {
   }
 
   claim if result is some(found) {
-    found.plate.tally().uncut < given.plate.tally().uncut or job.any_cuts_outside(given.tips)
+    found.plate.tally().uncut < given.plate.tally().uncut
+      or job.any_cuts_outside(given.tips)
+      or given.plate.tally().gouged > 0
   }
 
   claim if job.any_cuts_outside(given.tips) { result is not none }
@@ -58,7 +65,7 @@ pub fn suggest(job: Job, given: Trial) -> Trial? {
   tally = best.plate.tally()
   if tally.gouged > 0 { panic("a safe tip removed a cell outside the hole") }
 
-  is_better = tally.uncut < given.plate.tally().uncut or job.any_cuts_outside(given.tips)
+  is_better = tally.uncut < given.plate.tally().uncut or given.cuts_outside(job)
   if is_better { best } else { none }
 }
 
