@@ -33,6 +33,17 @@ test "the drawn rotor follows the solved path, and ends where it began" {
   expect markup.contains("from=\"90\" to=\"-270\"")
 }
 
+// A viewer moves the dot in a straight line from each point to the next. With this many sides the
+// path is all but a circle, and a pixel of its close-up is a sixtieth of the radius.
+test "the dot stays on the center's path, even with the most sides" {
+  job = Job(Rotor(Polygon { sides: 64, side_length: 20.0 }, 0), 20.0, 10)
+  radius = motion.wander(job.poses)
+  points = followed(center_path(job, 0.05))
+  for index in 1..points.size {
+    expect points[index - 1].mix(points[index], 0.5).length().is_near(radius, radius / 60.0)
+  }
+}
+
 test "each contact stays on its own side of the guide" {
   rings = contacts(square_job(), 0.05).lines().filter(line => line.starts_with("<circle"))
   expect rings.size == 4
