@@ -1,5 +1,7 @@
 import vectors { vec2 }
-import ./geometry { Point, Polygon }
+import ./geometry { Point, Polygon, direction }
+import ./model
+import ./rotor { Rounding }
 
 fn square_job() -> Job {
   Job(Rotor(Polygon { sides: 4, side_length: 20.0 }, 0), 20.0, 10)
@@ -12,6 +14,13 @@ fn followed(markup: Str) -> List<Point> {
     [x, y] = value.words().filter_map(word => word.to_float()) else panic("{value} isn't a point")
     vec2(x, y)
   })
+}
+
+// Where a viewer has something that follows these points, after a share of a turn.
+fn shown_after(points: [Point], turns: F64) -> Point {
+  position = turns * F64(points.size - 1)
+  index = position.floor().to_int() else panic("a share is finite")
+  points[index].mix(points[index + 1], position - F64(index))
 }
 
 test "the Reuleaux triangle is drawn as arcs from corner to corner" {
@@ -41,6 +50,34 @@ test "the dot stays on the center's path, even with the most sides" {
   points = followed(center_path(job, 0.05))
   for index in 1..points.size {
     expect points[index - 1].mix(points[index], 0.5).length().is_near(radius, radius / 60.0)
+  }
+}
+
+test "on every guide, all that moves is drawn where the model has it" (rounding: Rounding) {
+  job = Job(Rotor(Polygon { sides: each(3..=64), side_length: 20.0 }, rounding), 20.0, 10)
+  centers = [followed(center_path(job, 0.05)), followed(rotor(job, [], 0.05))]
+  rings = contacts(job, 0.05)
+    .lines()
+    .filter(line => line.starts_with("<circle"))
+    .map(line => followed(line))
+
+  // This is a pixel of the center's close-up, and the rounding of the picture's numbers.
+  slack = motion.wander(job.poses) / 60.0 + 1e-5
+
+  // A prime number of moments puts them between the steps.
+  for moment in 0..101 {
+    turns = F64(moment) / 101.0
+    center = model.center_after(job.rotor, turns)
+    for points in centers {
+      expect (shown_after(points, turns) - center).length() <= slack
+    }
+
+    // Each ring is within a hundredth of a side.
+    heading = model.heading_after(turns)
+    for side, angle in job.rotor.guide.side_angles() {
+      touching = center + job.rotor.point_facing(angle - heading).rotate(direction(heading))
+      expect (shown_after(rings[side], turns) - touching).length() <= 0.2
+    }
   }
 }
 
