@@ -70,5 +70,6 @@ If one of the first three failed, the program would stop. If the last fails, not
 - That a suggestion cuts the same when you type it back in.
 - That the report and the picture show the cells that were counted. The tests count the cells in the
   saved picture, and compare them with the printed report, and with the plate where a tip grazes it.
+- That the animation keeps the rotor, its center and its contacts on their paths, between frames too.
 
 The search tries a fixed set of angles, so its tips may not be the best possible.

@@ -12,8 +12,13 @@ pub const edge_color = "#ffffff"
 const guide_color = "#66758a"
 const rotor_color = "#4aa3ff"
 
-fn frame_poses(job: Job) -> List<Pose> {
-  List.filled_by(svg.frames_per_turn + 1, frame => job.poses[frame * svg.steps_per_frame])
+// The poses that a viewer joins with straight moves. The center goes round once for each corner,
+// and takes over 20 moves to stay within a pixel of its path in the close-up. With many corners the
+// frames are too few for that, so it has every step.
+fn drawn_poses(job: Job) -> List<Pose> {
+  frames_per_lap = svg.frames_per_turn / job.rotor.corner_count()
+  stride = if frames_per_lap > 20 { svg.steps_per_frame } else { 1 }
+  List.filled_by(motion.steps_per_turn / stride + 1, index => job.poses[index * stride])
 }
 
 // The guide goes under the cells, so that it can't hide a cut outside the hole.
@@ -39,7 +44,7 @@ pub fn outlines(job: Job, pixel: F64) -> Text {
 
 // The path of the rotor's center, with a dot that runs along it.
 pub fn center_path(job: Job, pixel: F64) -> Text {
-  centers = frame_poses(job).map(pose => pose.center)
+  centers = drawn_poses(job).map(pose => pose.center)
 
   // The center has been all the way round once the next corner takes the first one's place.
   lap = job.poses[..=motion.steps_per_turn / job.rotor.corner_count()].map(pose => pose.center)
@@ -61,7 +66,7 @@ fn rotor_outline(rotor: Rotor) -> Text {
 
 // The rotor with its cutting edges, turning as its center wanders.
 pub fn rotor(job: Job, tips: [Tip], pixel: F64) -> Text {
-  poses = frame_poses(job)
+  poses = drawn_poses(job)
   start = poses[0]
   var edges = ""
   for tip in tips {
@@ -73,7 +78,7 @@ pub fn rotor(job: Job, tips: [Tip], pixel: F64) -> Text {
 
   """
     <g transform="translate({pair(start.center)})">{svg.follow(poses.map(pose => pose.center))}
-    <g transform="rotate({number(start.heading.to_degrees())})">{svg.spin(start.heading, poses[svg.frames_per_turn].heading)}
+    <g transform="rotate({number(start.heading.to_degrees())})">{svg.spin(start.heading, job.poses[motion.steps_per_turn].heading)}
     <path fill="{rotor_color}" fill-opacity="0.2" stroke="{rotor_color}" stroke-width="{number(2.0 * pixel)}" stroke-linejoin="round" d="{rotor_outline(job.rotor)}"/>
     <g fill="{edge_color}" stroke="{edge_color}" stroke-width="{number(2.0 * pixel)}">{edges}</g>
     </g></g>
@@ -82,7 +87,7 @@ pub fn rotor(job: Job, tips: [Tip], pixel: F64) -> Text {
 
 // A ring on each side of the guide, where the rotor is touching it.
 pub fn contacts(job: Job, pixel: F64) -> Text {
-  poses = frame_poses(job)
+  poses = drawn_poses(job)
   var rings = ""
   for angle in job.rotor.guide.side_angles() {
     points = poses.map(pose => pose.place(job.rotor.point_facing(angle - pose.heading)))

@@ -1,7 +1,6 @@
 import vectors { vec2 }
 import ./geometry { Point, Polygon, direction }
 import ./model
-import ./rotor { Rounding }
 
 fn square_job() -> Job {
   Job(Rotor(Polygon { sides: 4, side_length: 20.0 }, 0), 20.0, 10)
@@ -53,8 +52,8 @@ test "the dot stays on the center's path, even with the most sides" {
   }
 }
 
-test "on every guide, all that moves is drawn where the model has it" (rounding: Rounding) {
-  job = Job(Rotor(Polygon { sides: each(3..=64), side_length: 20.0 }, rounding), 20.0, 10)
+test "on every guide, all that moves is drawn where the model has it" {
+  job = Job(Rotor(Polygon { sides: each(3..=64), side_length: 20.0 }, each(0, 60)), 20.0, 10)
   centers = [followed(center_path(job, 0.05)), followed(rotor(job, [], 0.05))]
   rings = contacts(job, 0.05)
     .lines()

@@ -18,7 +18,7 @@ pub fn pair(point: Point) -> Text { "{number(point.x)} {number(point.y)}" }
 // The path data of a closed outline through these points.
 pub fn outline(points: [Point]) -> Text { "M{points.map(point => pair(point)).join("L")}Z" }
 
-// Moves its parent element through these points, one for each frame, in every turn.
+// Moves its parent element through these points, at equal intervals, in every turn.
 pub fn follow(points: [Point]) -> Text {
   values = points.map(point => pair(point)).join(";")
   """
