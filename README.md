@@ -71,5 +71,6 @@ If one of the first three failed, the program would stop. If the last fails, not
 - That the report and the picture show the cells that were counted. The tests count the cells in the
   saved picture, and compare them with the printed report, and with the plate where a tip grazes it.
 - That the animation keeps the rotor, its center and its contacts on their paths, between frames too.
+  That it draws each tip where it is, and keeps the cells in time with the rotor.
 
 The search tries a fixed set of angles, so its tips may not be the best possible.

@@ -1,6 +1,7 @@
 import vectors { vec2 }
 import ./geometry { Point, Polygon, direction }
 import ./model
+import ./readback { between, point_of }
 
 fn square_job() -> Job {
   Job(Rotor(Polygon { sides: 4, side_length: 20.0 }, 0), 20.0, 10)
@@ -8,11 +9,7 @@ fn square_job() -> Job {
 
 // The points that the first animation in some markup moves through.
 fn followed(markup: Str) -> List<Point> {
-  rest = markup.cut_text("values=\"").1 else panic("nothing is animated")
-  rest.cut('"').0.split(';').map(value => {
-    [x, y] = value.words().filter_map(word => word.to_float()) else panic("{value} isn't a point")
-    vec2(x, y)
-  })
+  between(markup, "values=\"", "\"").split(';').map(value => point_of(value))
 }
 
 // Where a viewer has something that follows these points, after a share of a turn.
@@ -78,6 +75,17 @@ test "on every guide, all that moves is drawn where the model has it" {
       expect (shown_after(rings[side], turns) - touching).length() <= 0.2
     }
   }
+}
+
+test "the center's path is drawn all the way round" {
+  job = Job(Rotor(Polygon { sides: each(3..=64), side_length: 20.0 }, 0), 20.0, 10)
+  path = between(center_path(job, 0.05), " d=\"M", "Z").split('L').map(value => point_of(value))
+  for step, point in path {
+    expect (point - model.center_after(job.rotor, F64(step) / 1440.0)).length() < 1e-5
+  }
+
+  // What's left to close the path is no more than a step.
+  expect path.size * job.rotor.corner_count() >= 1440
 }
 
 test "each contact stays on its own side of the guide" {

@@ -1,4 +1,5 @@
 import ./geometry { Polygon, Sides }
+import ./readback { between, decimal, point_of }
 import ./rotor { Rotor, Rounding }
 
 fn picture_of(sides: Sides, rounding: Rounding, tips: [Tip]) -> Text {
@@ -51,4 +52,33 @@ test "the view holds a cut that goes past the guide" {
   job = Job(Rotor(Polygon { sides: 4, side_length: 20.0 }, 100), 20.0, 10)
   trial = Trial(job, [Tip { distance: 25.0, degrees: 0.0 }])
   expect whole_window(job, [Panel { title: "", trial }]).size > 50.0
+}
+
+test "each view has every edge, counterclockwise from the first corner, and has y up" {
+  markup =
+    picture_of(4, 0, [Tip { distance: 5.0, degrees: 90.0 }, Tip { distance: 8.0, degrees: 0.0 }])
+
+  // Each of the two panels has the rotor in its main view and in its corner's close-up.
+  expect markup.count("d=\"M0 0L0 5\"") == 4 and markup.count("d=\"M0 0L8 0\"") == 4
+  scales = markup.split_text(") scale(").map(rest => "{rest.cut(')').0}")[1..]
+  expect scales.size == 6
+  expect scales.map(text => point_of(text)).all(scale => scale.x > 0.0 and scale.y == -scale.x)
+}
+
+test "the cells keep time with the rotor, and the finished hole stays for half a turn" {
+  // One tip needs nearly the whole turn, and three need a third of it.
+  (count, turn_share, loop_seconds) = each((1, 1.0, 24.0), (3, 1.0 / 3.0, 12.0))
+  tips = List.filled_by(count, corner => Tip { distance: 11.5, degrees: 120.0 * F64(corner) })
+  var last = 0.0
+  for line in picture_of(4, 0, tips).lines().filter(line => line.contains(" dur=")) {
+    seconds = decimal(between(line, " dur=\"", "s"))
+    if line.contains("<animateTransform") {
+      expect seconds == 12.0
+    } else {
+      expect seconds == loop_seconds
+      last = max(last, seconds * decimal(between(line, "keyTimes=\"0;", "\"")))
+    }
+  }
+
+  expect last.is_near(12.0 * turn_share, 0.3)
 }

@@ -1,4 +1,6 @@
 // Helpers that read the program's output back, for the tests of several modules.
+import vectors { vec2 }
+import ./geometry { Point }
 
 pub fn between(text: Str, start: Str, end: Str) -> Str {
   rest = text.cut_text(start).1 else panic("there's no {start}")
@@ -8,6 +10,11 @@ pub fn between(text: Str, start: Str, end: Str) -> Str {
 pub fn whole(text: Str) -> Int { text.to_int() else panic("{text} isn't a whole number") }
 
 pub fn decimal(text: Str) -> F64 { text.to_float() else panic("{text} isn't a number") }
+
+pub fn point_of(text: Str) -> Point {
+  [x, y] = text.words().map(word => decimal(word)) else panic("{text} isn't a point")
+  vec2(x, y)
+}
 
 // How a cell is drawn: its color, and how far through the loop it appears.
 pub data Paint { color: Text, start: F64 }
