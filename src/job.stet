@@ -95,6 +95,7 @@ pub fn Job.tip_near_corner(self, corner: Int, offset: F64) -> Tip {
 // The usual bit, with a tip toward each of the rotor's corners.
 pub fn Job.corner_tips(self) -> List<Tip> {
   claim are_safe(self, result)
+  claim result.size == @rotor.guide.sides - 1
 
   List.filled_by(@rotor.corner_count(), corner => @tip_near_corner(corner, 0.0))
 }

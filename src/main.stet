@@ -50,6 +50,8 @@ fn plan_job(options: Options) -> Job {
 }
 
 fn choose_tips(job: Job, given: [Tip]) -> List<Tip> {
+  claim if succeeds { result.size > 0 }
+
   // The plate grows to cover the tips, so they need a limit. One this long is never in the hole.
   longest = (2.0 * job.hole.circumradius()).ceil()
   if given.first_where(tip => tip.distance > longest) is some(tip) {
