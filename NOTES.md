@@ -1,7 +1,14 @@
 # Notes
 
 ## Open questions about the spec
-None.
+- **Should a small hole get a view of its own?** The main view always holds the whole guide, so a hole
+  that's a fiftieth of it hides under the center's dot, as with `--sides 12 --guide 50 --hole 1`. Only
+  the close-up of one corner then shows any material. A view that's fitted to the hole would show the
+  cut, but not the rotor touching its guide.
+- **Is a long wait acceptable for a small hole?** The spec sets no time. The search is slow when many
+  tips each cut something new, as they do in a small hole: `--sides 30 --guide 100 --hole 1` takes about
+  10 seconds, and 45 with `--cells 1000`. Searching on fewer cells would be quicker, but would change
+  the suggestions.
 
 ## Rules that must always hold
 1. The rotor touches every side of the guide and crosses none, within 0.000001 mm, all the way round.

@@ -26,9 +26,9 @@ get suggested tips, which are drawn alongside and printed as options that you ca
 | `--cells N` | How many cells span the hole's inscribed circle, 10 to 1000. | 400 |
 
 Each tip is the end of a straight cutting edge that starts at the rotor's center. Areas are counted
-in cells, so more cells give finer figures. Most runs take a second or two, but dozens of tips on
-1000 cells can take a minute or more, and a hole that's thousands of times smaller than its guide is
-slow on that many cells too. It exits with 2 for bad options, and 1 if it can't write.
+in cells, so more cells give finer figures. Most runs take a second or two. A hole that's a tenth of
+its guide or less can take 10 seconds, and on 1000 cells that, or dozens of tips, can take a minute
+or more. It exits with 2 for bad options, and 1 if it can't write.
 
 ## What's certain
 **Proved,** for any run that finishes:
