@@ -1,25 +1,26 @@
 # Notes
 
 ## Open questions about the spec
-- **Should a small hole get a view of its own?** The main view always holds the whole guide, so a hole
-  that's a fiftieth of it hides under the center's dot, as with `--sides 12 --guide 50 --hole 1`. Only
-  the close-up of one corner then shows any material. A view that's fitted to the hole would show the
-  cut, but not the rotor touching its guide.
-- **Is a long wait acceptable for a small hole?** The spec sets no time. The search is slow when many
-  tips each cut something new, as they do in a small hole: `--sides 30 --guide 100 --hole 1` takes about
-  10 seconds, and 45 with `--cells 1000`. Searching on fewer cells would be quicker, but would change
-  the suggestions.
+- **Should tips on a sheet keep a wider margin?** They're judged on the exact rotor and opening, and
+  clear the hole by as little as 0.000001 mm, as the ticket's cases require. The table is rounded to
+  0.0001 mm, so parts made to its very digits could carry a tip out by about that much. Asking for a
+  hole that's slightly smaller covers this, and the shop's own tolerance.
 
 ## Rules that must always hold
 1. The rotor touches every side of the guide and crosses none, within 0.000001 mm, all the way round.
 2. A removed cell never returns.
 3. Cut plus uncut cells always equal the starting total.
-4. A suggested tip, typed in just as it's printed, never cuts outside the requested hole.
+4. No default or suggested tip, and no tip on a sheet, typed in just as it's printed, ever cuts outside
+   the requested hole, however the rotor rattles within its play.
 5. A suggestion leaves less uncut than my tips do, unless mine cut outside the hole.
 6. The picture shows the very cells that the report counts.
 7. After a whole turn, no cell that a cutting edge has passed over is still there, inside the hole or
    outside it.
 8. A tip cuts the same cells at 0, 360 and -360 degrees.
+9. A rotor made from the printed table alone is a closed outline that turns in the exact guide, touching
+   every side and crossing none, within 0.001 mm. The sheet's drawing shows that same rotor.
+10. A refusal writes neither file, and no report is printed unless every file was written.
+11. Asking for a sheet changes nothing in the animation or the rest of the report.
 
 ## Other rules
 - A tip is the outer end of a straight cutting edge from the rotor's center. The rotor itself only
@@ -37,9 +38,24 @@
   removes a cell there, such as the one on a triangle's apex. That's reported as up to 0.001 mm.
 - A tip is refused if it's farther out than twice the distance from the hole's center to a corner,
   rounded up to a millimeter.
-- A hole is refused if the rotor's center would wander out of it, since no tip could then be safe.
+- Every tip counts as reaching farther toward each side of the hole by the play, and so does the depth
+  on the Outside line. The rotor, its fit, its path, the cells and the animation follow the exact guide,
+  so a tip can cut outside by an area of 0.000 mm².
+- A hole is refused if the rotor's center would wander out of it, or the play could carry it out, since
+  no tip could then be safe. The message gives the most play that would do, or if none would, the
+  smallest hole.
+- A small hole gets no view of its own, and may take a long wait.
 - A suggestion never has more tips than were given, and may have fewer if the rest would add nothing.
-  Its distances are whole micrometers, and clear the hole's sides by at least 0.000001 mm.
+  Its distances are whole micrometers, and clear the hole's sides by the play and 0.000001 mm more.
 - A turn takes 12 seconds. The animation loops after one turn, or two if the cutting takes more than
   half a turn, and starts again on a fresh plate. A viewer that can't animate shows the finished hole.
-- The picture replaces any file of that name.
+- The picture and the sheet each replace any file of that name. The picture is saved first, and stays
+  if the sheet then can't be.
+- A sheet is refused if it's the animation's file, by any spelling or link.
+- A sheet has the tips that I gave, unless they cut outside, and then the suggested ones. If I gave none,
+  it has the suggested ones if there are any, or else the default ones.
+- The table runs counterclockwise from the rotor's first corner, on the positive x axis, or from where
+  that corner's arc ends. Neighboring pieces of one circle are one arc, a sharp corner has no line, and
+  a round rotor is one arc from the x axis. Lengths are to the nearest 0.0001 mm, and never -0.0000.
+- The sheet's page is as large as its contents at full size, and isn't split to suit a printer. On a
+  large page, the captions and the scale bar are larger too.
