@@ -24,6 +24,7 @@ get suggested tips, which are drawn alongside and printed as options that you ca
 | `--rounding PERCENT` | The rotor's corners, from 0 (sharp) to 100 (a circle). | 0 |
 | `--tip MM@DEGREES` | A tip's distance from the rotor's center, and its angle counterclockwise from the first corner. Repeat it for more tips. | one toward each corner, as long as is safe |
 | `--cells N` | How many cells span the hole's inscribed circle, 10 to 1000. | 400 |
+| `--play MM` | How much farther out each side of the real opening is than the guide's, 0 to 10. Every tip counts as reaching that much farther. | 0 |
 
 Each tip is the end of a straight cutting edge that starts at the rotor's center. Areas are counted
 in cells, so more cells give finer figures. Most runs take a second or two. A hole that's a tenth of

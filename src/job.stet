@@ -7,47 +7,61 @@ import ./rotor { Rotor }
 import ./sweep { Edge, Stroke }
 import ./tip { Tip }
 
+// How much farther out each side of the real opening is than the guide's, in millimeters. The rotor
+// can rattle that far toward any side. Its poses and the cells that it cuts take no account of it.
+pub type Play = F64 where 0.0 <= it <= 10.0, "must be from 0 to 10 mm"
+
 pub type Job {
   pub readonly rotor: Rotor,
   pub readonly poses: List<Pose>,
   pace: Pace,
   pub readonly hole: Polygon,
   pub readonly resolution: Resolution,
+  pub readonly play: Play,
 }
   claim @poses.size == motion.steps_per_turn + 1
 
-  // The rotor's center stays in the hole, so there's a safe tip at every angle.
-  claim overcut_at(@rotor, @hole, vec2(0.0, 0.0)) <= -motion.tolerance
+  // The rotor's center stays in the hole as it rattles, so there's a safe tip at every angle.
+  claim overcut_at(@rotor, @hole, vec2(0.0, 0.0)) + @play <= -motion.tolerance
 
-// The rotor's center would wander out of the hole, and take every cutting edge with it. Any side
-// longer than `shortest_side` would do.
-pub data HoleTooSmall { shortest_side: F64 }
+// The rotor's center could leave the hole, and take every cutting edge with it. Any side longer
+// than `shortest_side` would do. So would any play less than `most_play`, if that's positive.
+pub data HoleTooSmall { shortest_side: F64, most_play: F64 }
 
 // `hole_side` is the length of a side of the hole, which has the guide's shape and center.
-pub fn Job.new(take rotor: Rotor, hole_side: F64, resolution: Resolution) -> Job {
+pub fn Job.new(take rotor: Rotor, hole_side: F64, resolution: Resolution, play: Play = 0.0) -> Job {
+  claim if succeeds { identical(result.play, play) }
+
   poses = motion.solve_turn(rotor)
   hole = Polygon { sides: rotor.guide.sides, side_length: hole_side }
   overcut = overcut_at(rotor, hole, vec2(0.0, 0.0))
-  if not (overcut <= -motion.tolerance) {
-    needed_inradius = hole.inradius() + overcut + motion.tolerance
-    fail HoleTooSmall { shortest_side: hole_side * needed_inradius / hole.inradius() }
+  if not (overcut + play <= -motion.tolerance) {
+    needed_inradius = hole.inradius() + overcut + play + motion.tolerance
+    fail HoleTooSmall {
+      shortest_side: hole_side * needed_inradius / hole.inradius(),
+      most_play: -overcut - motion.tolerance,
+    }
   }
 
   pace = Pace(rotor)
-  Job { rotor, poses, pace, hole, resolution }
+  Job { rotor, poses, pace, hole, resolution, play }
 }
 
 fn overcut_at(rotor: Rotor, hole: Polygon, point: Point) -> F64 {
   rotor.distance_outside(point) + rotor.guide.inradius() - hole.inradius()
 }
 
-// How far the tip ever gets past a side of the hole, which is negative if it stays inside. This is
-// exact for the whole turn, and depends on neither the steps nor the cells.
+// How far the tip ever gets past a side of the hole in the exact guide, which is negative if it
+// stays inside. This is exact for the whole turn, and depends on neither the steps nor the cells.
 pub fn Job.overcut(self, tip: Tip) -> F64 { overcut_at(@rotor, @hole, tip.point()) }
+
+// How far it can get as the rotor rattles. The hole's sides are parallel to the opening's, so the
+// play takes a tip just that much farther toward each of them.
+pub fn Job.worst_overcut(self, tip: Tip) -> F64 { @overcut(tip) + @play }
 
 // Whether the tip stays in the hole, with the tolerance to spare. Its whole edge then does, since
 // the hole is convex and the rotor's center stays in it.
-pub fn Job.is_safe(self, tip: Tip) -> Bool { @overcut(tip) <= -motion.tolerance }
+pub fn Job.is_safe(self, tip: Tip) -> Bool { @worst_overcut(tip) <= -motion.tolerance }
 
 pub spec fn are_safe(job: Job, tips: [Tip]) -> Bool {
   every tip in tips { job.is_safe(tip) }
@@ -55,10 +69,10 @@ pub spec fn are_safe(job: Job, tips: [Tip]) -> Bool {
 
 // Whether the tip leaves the hole by more than the tolerance. One that just grazes the hole's side
 // isn't safe enough to suggest, and may still remove a cell outside: see `Trial.cuts_outside`.
-pub fn Job.cuts_outside(self, tip: Tip) -> Bool { @overcut(tip) > motion.tolerance }
+pub fn Job.cuts_outside(self, tip: Tip) -> Bool { @worst_overcut(tip) > motion.tolerance }
 
 pub fn Job.any_cuts_outside(self, tips: [Tip]) -> Bool {
-  claim result == any tip in tips { @overcut(tip) > 0.000001 }
+  claim result == any tip in tips { @overcut(tip) + @play > 0.000001 }
 
   tips.any(tip => @cuts_outside(tip))
 }
@@ -95,6 +109,7 @@ pub fn Job.tip_near_corner(self, corner: Int, offset: F64) -> Tip {
 // The usual bit, with a tip toward each of the rotor's corners.
 pub fn Job.corner_tips(self) -> List<Tip> {
   claim are_safe(self, result)
+  claim every tip in result { @overcut(tip) + @play <= -0.000001 }
   claim result.size == @rotor.guide.sides - 1
 
   List.filled_by(@rotor.corner_count(), corner => @tip_near_corner(corner, 0.0))

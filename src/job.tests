@@ -270,6 +270,38 @@ test "the overcut is the farthest that the tip gets past the hole" (
   expect -1e-9 <= job.overcut(tip) - measured_overcut(job, tip) <= 0.001
 }
 
+test "the worst overcut is the farthest that the tip gets as the rotor rattles" (
+  sides: FewSides,
+  rounding: Rounding,
+  spot: Spot,
+  hundredths: u8,
+) {
+  play = F64(hundredths) / 120.0
+  job = Job(Rotor(Polygon { sides, side_length: 20.0 }, rounding), 20.0, 10, play)
+  tip = spot.tip(job)
+  seen = model.rattled_past_sides(job.rotor, job.hole, play, tip)
+  expect -1e-9 <= job.worst_overcut(tip) - seen <= 0.001
+}
+
+test "play changes neither the rotor's path nor the cells" (
+  setup: Setup,
+  looseness: u8,
+  spot: Spot,
+) {
+  (exact, loose) = (setup.job(), setup.loose_job(looseness))
+  tips = [spot.tip(exact)]
+  expect loose.poses == exact.poses and loose.drill(tips).cells == exact.drill(tips).cells
+}
+
+test "the most play that's accepted takes the center right up to the hole's side" {
+  rotor = Rotor(Polygon { sides: each(3, 4, 5, 7), side_length: 14.0 }, each(0, 50, 100))
+  hole = Polygon { ..rotor.guide, side_length: 8.5 }
+  center = Tip { distance: 0.0, degrees: 0.0 }
+  room = -model.rattled_past_sides(rotor, hole, 0.0, center)
+  expect Job(rotor, 8.5, 10, room) fails HoleTooSmall { .. }
+  expect Job(rotor, 8.5, 10, room - 0.001).is_safe(center)
+}
+
 test "the longest safe tip stays inside, and a micrometer more wouldn't" (
   sides: FewSides,
   rounding: Rounding,

@@ -2,7 +2,7 @@ import cli
 import io
 import system
 import ./geometry { Polygon, Sides }
-import ./job { Job }
+import ./job { HoleTooSmall, Job, Play }
 import ./picture { Panel }
 import ./plate { Resolution }
 import ./report
@@ -21,6 +21,7 @@ data Options {
   rounding: Rounding = 0,  // how round the rotor's corners are, from sharp to a circle
   tips: List<Tip>,  // a tip's distance from the rotor's center, and angle from its first corner
   cells: Resolution = 400,  // how many cells span the hole
+  play: Play = 0.0,  // how much farther out each side of the real opening is than the guide's
 }
 
 Options is cli.Cli {
@@ -29,6 +30,7 @@ Options is cli.Cli {
   hole as "--hole MM"
   rounding as "--rounding PERCENT"
   tips as "--tip MM@DEGREES"
+  play as "--play MM"
 }
 
 // The options don't fit together.
@@ -41,12 +43,22 @@ fn plan_job(options: Options) -> Job {
   }
 
   guide = Polygon { sides: options.sides, side_length: options.guide }
-  Job(Rotor(guide, options.rounding), hole_side, options.cells) catch e {
-    shortest = (e.shortest_side * 1000.0).ceil() / 1000.0
-    fail Refusal {
-      message: "--hole must be at least {shortest} mm, or the rotor's center would wander out of it",
-    }
+  Job(Rotor(guide, options.rounding), hole_side, options.cells, options.play) catch e {
+    fail Refusal { message: advice(e, options.play) }
   }
+}
+
+// Says what would keep the rotor's center in the hole. Each limit is rounded to one that's
+// accepted.
+fn advice(problem: HoleTooSmall, play: Play) -> Text {
+  if play > 0.0 and problem.most_play > 0.0 {
+    most = (problem.most_play * 1000.0).floor() / 1000.0
+    return "--play must be at most {most} mm, or it could carry the rotor's center out of the hole"
+  }
+
+  shortest = (problem.shortest_side * 1000.0).ceil() / 1000.0
+  condition = if play > 0.0 { " with this --play" } else { "" }
+  "--hole must be at least {shortest} mm{condition}, or the rotor's center would wander out of it"
 }
 
 fn choose_tips(job: Job, given: [Tip]) -> List<Tip> {

@@ -203,13 +203,17 @@ test "suggested tips, typed back in, cut just what was promised" with scenarios 
   })
 }
 
-table Mistake | arguments: Str | message: Str {
-  large_hole  | "--hole 21"    | "--hole can't be larger than --guide"
-  small_hole  | "--hole 2"     | "--hole must be at least 3.095 mm, or the rotor's center would wander out of it"
-  far_tip     | "--tip 40@0"   | "--tip 40@0 is far outside the hole: the limit is 29 mm"
-  bad_tip     | "--tip 5"      | "--tip must be MM@DEGREES, as in 11.5@120, with an angle from -360 to 360 (see --help)"
-  few_sides   | "--sides 2"    | "--sides must be 3 to 64 (see --help)"
-  no_guide    | "--guide 0"    | "--guide: must be from 1 to 10000 mm (see --help)"
+table Mistake | arguments: Str                              | message: Str {
+  large_hole  | "--hole 21"                                 | "--hole can't be larger than --guide"
+  small_hole  | "--hole 2"                                  | "--hole must be at least 3.095 mm, or the rotor's center would wander out of it"
+  far_tip     | "--tip 40@0"                                | "--tip 40@0 is far outside the hole: the limit is 29 mm"
+  bad_tip     | "--tip 5"                                   | "--tip must be MM@DEGREES, as in 11.5@120, with an angle from -360 to 360 (see --help)"
+  few_sides   | "--sides 2"                                 | "--sides must be 3 to 64 (see --help)"
+  no_guide    | "--guide 0"                                 | "--guide: must be from 1 to 10000 mm (see --help)"
+  tight_play  | "--play -0.01"                              | "--play: must be from 0 to 10 mm (see --help)"
+  wide_play   | "--guide 100 --play 10.01"                  | "--play: must be from 0 to 10 mm (see --help)"
+  loose_rotor | "--sides 3 --hole 13 --cells 20 --play 0.4" | "--play must be at most 0.299 mm, or it could carry the rotor's center out of the hole"
+  loose_small | "--hole 2 --play 0.1"                       | "--hole must be at least 3.295 mm with this --play, or the rotor's center would wander out of it"
 }
 
 test "refuses options that can't work" with scenarios {
@@ -218,6 +222,47 @@ test "refuses options that can't work" with scenarios {
     expect drill(mistake.arguments)
       == CommandResult { exit_code: 2, stderr: "squarehole: {mistake.message}\n" }
     expect read_file("out.svg") is none
+  })
+}
+
+test "the limits that a refusal gives are accepted" with scenarios {
+  options = each("--sides 3 --hole 13 --play 0.299", "--hole 3.295 --play 0.1")
+  with_tool(() => { expect drill("--cells 10 {options}").exit_code == 0 })
+}
+
+test "play lets a tip cut outside, and the suggestion allows for it" with scenarios {
+  stdout = """
+    Guide:   4 sides of 20 mm
+    Rotor:   3 corners, 11.547 mm from its center
+    Fit:     touches every side and crosses none, within 0.000001 mm
+    Play:    0.05 mm at each side
+    Center:  wanders up to 1.631 mm from the middle
+    Hole:    4 sides of 20 mm
+
+    Your tips: --tip 11.547@0
+      Cut:     395.000 mm² (98.75%), 1580 cells
+      Uncut:   5.000 mm² (1.25%), 20 cells
+      Total:   400.000 mm² (100.00%), 1600 cells
+      Outside: 0.000 mm², up to 0.050 mm past the hole
+
+    Suggested tips: --tip 11.489@0
+      Cut:     395.000 mm² (98.75%), 1580 cells
+      Uncut:   5.000 mm² (1.25%), 20 cells
+      Total:   400.000 mm² (100.00%), 1600 cells
+      Outside: nothing
+
+    """
+  options = "--cells 40 --tip 11.547@0 --play 0.05"
+  with_tool(() => {
+    expect drill(options) == CommandResult { stdout }
+    expect_picture_matches_report(options)
+  })
+}
+
+test "the play has a line unless it's 0, however little it is" with scenarios {
+  with_tool(() => {
+    expect drill("--cells 10 --play {each("0", "-0")}") == drill("--cells 10")
+    expect drill("--cells 10 --play 1e-7").stdout.contains("\nPlay:    0.0000001 mm at each side\n")
   })
 }
 

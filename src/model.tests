@@ -37,6 +37,27 @@ pub fn center_after(rotor: Rotor, turns: F64) -> Point {
   center
 }
 
+// The farthest that a tip is seen past the hole's sides in a turn, as the rotor rattles. The shifts
+// that the play allows fill a small polygon of the guide's shape, so this tries each of its
+// corners.
+pub fn rattled_past_sides(rotor: Rotor, hole: Polygon, play: F64, tip: Tip) -> F64 {
+  half_side = pi / F64(hole.sides)
+  var farthest = -F64.infinity()
+
+  // A prime number of moments puts them between the steps.
+  for moment in 0..1009 {
+    turns = F64(moment) / 1009.0
+    along = unit(heading_after(turns) + tip.degrees.to_radians())
+    at = center_after(rotor, turns) + along.scale(tip.distance)
+    for side in 0..hole.sides {
+      shift = unit(outward(hole.sides, side) + half_side).scale(play / half_side.cos())
+      farthest = max(farthest, past_sides(hole, at + shift))
+    }
+  }
+
+  farthest
+}
+
 // A cutting edge's root and direction at each step. Between two steps, a point that it watches is
 // less than `slack` from a straight line.
 pub type Track { places: List<(Point, Point)>, length: F64, slack: F64 }

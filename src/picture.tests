@@ -54,6 +54,16 @@ test "the view holds a cut that goes past the guide" {
   expect whole_window(job, [Panel { title: "", trial }]).size > 50.0
 }
 
+test "play changes nothing in the picture of a tip that cuts outside anyway" {
+  rotor = Rotor(Polygon { sides: 4, side_length: 20.0 }, 0)
+  pictures = [Job(rotor, 20.0, 10), Job(rotor, 20.0, 10, 2.0)].map(job => {
+    trial = Trial(job, [Tip { distance: 14.0, degrees: 0.0 }])
+    draw(job, [Panel { title: "", trial }])
+  })
+
+  expect pictures[0] == pictures[1]
+}
+
 test "each view has every edge, counterclockwise from the first corner, and has y up" {
   markup =
     picture_of(4, 0, [Tip { distance: 5.0, degrees: 90.0 }, Tip { distance: 8.0, degrees: 0.0 }])

@@ -8,11 +8,17 @@ import ./search { Trial }
 pub fn setup(job: Job) -> Text {
   guide = job.rotor.guide
   wander = motion.wander(job.poses)
+  play = if job.play == 0.0 {
+    ""
+  } else {
+    "Play:    {job.play.without_exponent()} mm at each side\n"
+  }
+
   """
     Guide:   {guide.sides} sides of {guide.side_length} mm
     Rotor:   {job.rotor.corner_count()} corners, {job.rotor.extent(0.0).to_fixed(3)} mm from its center
     Fit:     touches every side and crosses none, within {motion.tolerance.without_exponent()} mm
-    Center:  wanders up to {wander.to_fixed(3)} mm from the middle
+    {play}Center:  wanders up to {wander.to_fixed(3)} mm from the middle
     Hole:    {job.hole.sides} sides of {job.hole.side_length} mm
 
     """
@@ -50,7 +56,7 @@ pub fn damage(job: Job, trial: Trial) -> Text? {
   }
 
   if not trial.cuts_outside(job) { return none }
-  worst = trial.tips.map(tip => job.overcut(tip)).max() else panic("it takes a tip to cut")
+  worst = trial.tips.map(tip => job.worst_overcut(tip)).max() else panic("it takes a tip to cut")
 
   // Rounding up keeps a slight overcut from reading as none.
   depth = max(((worst - motion.tolerance) * 1000.0).ceil(), 1.0) / 1000.0

@@ -30,7 +30,9 @@ pub fn Trial.cuts_outside(self, job: Job) -> Bool {
 // in number. Any safe tips are better than ones that cut outside the hole.
 pub fn suggest(job: Job, given: Trial) -> Trial? {
   claim if result is some(found) {
-    every tip in found.tips { job.overcut(tip) <= -0.000001 and not job.cuts_outside(tip) }
+    every tip in found.tips {
+      job.overcut(tip) + job.play <= -0.000001 and not job.cuts_outside(tip)
+    }
   }
 
   claim if result is some(found) {

@@ -91,3 +91,18 @@ test "on any guide, a suggestion reads back as it's printed, and the model keeps
     }
   }
 }
+
+type SomeSides = Int where 3 <= it <= 12
+
+test "no default or suggested tip leaves the hole, however the rotor rattles" (
+  setup: Setup,
+  sides: SomeSides,
+  looseness: u8,
+  spots: Spots,
+) {
+  job = Setup { ..setup, sides }.loose_job(looseness)
+  suggested = suggested_tips(job, spots.map(spot => spot.tip(job))) else []
+  for tip in job.corner_tips() + suggested {
+    expect model.rattled_past_sides(job.rotor, job.hole, job.play, tip) < -0.00000099
+  }
+}

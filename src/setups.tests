@@ -1,6 +1,6 @@
 // Drawn jobs and tips, over all the guides and holes that the command takes.
 import ./geometry { Polygon, Sides }
-import ./job { Job }
+import ./job { Job, Play }
 import ./rotor { Rotor, Rounding }
 import ./tip { Tip }
 
@@ -28,6 +28,15 @@ pub fn Setup.job(self) -> Job {
   Job(rotor, guide * (smallest / guide).pow(F64(@shrink) / 255.0), @cells) catch _ {
     panic("a hole that's larger than the shortest is refused")
   }
+}
+
+// As `looseness` grows, the play goes from none up to the most that's accepted.
+pub fn Setup.loose_job(self, looseness: u8) -> Job {
+  hole_side = @job().hole.side_length
+  var most = 10.0
+  _ = Job(@rotor(), hole_side, @cells, most) catch e { most = 0.999999 * e.most_play }
+  play = Play.of(most * F64(looseness) / 255.0) else panic("an accepted hole has no room at all")
+  Job(@rotor(), hole_side, @cells, play) catch _ { panic("less than the most play is refused") }
 }
 
 // `reach` goes up to twice the distance to the hole's corner, and `angle` from -360 to 360 degrees.
