@@ -1,6 +1,7 @@
 // Helpers that read the program's output back, for the tests of several modules.
+import math { tau }
 import vectors { vec2 }
-import ./geometry { Point }
+import ./geometry { Point, direction }
 
 pub fn between(text: Str, start: Str, end: Str) -> Str {
   rest = text.cut_text(start).1 else panic("there's no {start}")
@@ -35,4 +36,44 @@ pub fn paints(drawing: Str, width: Int) -> Map<Int, Paint> {
   }
 
   painted
+}
+
+// An arc that runs counterclockwise, and all the way round if it ends where it starts.
+pub data Curve { start: Point, end: Point, radius: F64, center: Point }
+
+// The angle from the curve's start round to this direction.
+fn Curve.angle_to(self, toward: Point) -> F64 {
+  from = @start - @center
+  from.cross(toward).atan2(from.dot(toward)).floor_mod(tau)
+}
+
+pub fn Curve.span(self) -> F64 {
+  if @start == @end { tau } else { @angle_to(@end - @center) }
+}
+
+// How far an outline extends from the origin toward a wall at this angle.
+pub fn extent(curves: [Curve], angle: F64) -> F64 {
+  toward = direction(angle)
+  var farthest = -F64.infinity()
+  for curve in curves {
+    farthest = max(farthest, curve.end.dot(toward))
+    if curve.angle_to(toward) <= curve.span() {
+      farthest = max(farthest, curve.center.dot(toward) + curve.radius)
+    }
+  }
+
+  farthest
+}
+
+// Makes a rotor from the printed table alone.
+pub fn table_curves(printed: Str) -> List<Curve> {
+  var start = point_of(between(printed, "Start:", "\n").replace(",", " ")), curves = List<Curve>()
+  for line in printed.replace(",", " ").lines().filter(line => line.starts_with("  Arc:")) {
+    end = point_of(between(line, " to ", " radius "))
+    radius = decimal(between(line, " radius ", " center "))
+    curves.push(Curve { start, end, radius, center: point_of(between(line, " center ", "\n")) })
+    start = end
+  }
+
+  curves
 }

@@ -1,7 +1,9 @@
 // Words the results for the machinist.
+import ./geometry { Point }
 import ./job { Job }
 import ./motion
 import ./plate { Plate }
+import ./rotor { Rotor }
 import ./search { Trial }
 
 // Describes the guide, the rotor and the hole.
@@ -61,4 +63,28 @@ pub fn damage(job: Job, trial: Trial) -> Text? {
   // Rounding up keeps a slight overcut from reading as none.
   depth = max(((worst - motion.tolerance) * 1000.0).ceil(), 1.0) / 1000.0
   "{area(trial.plate, trial.plate.tally().gouged)}, up to {depth.to_fixed(3)} mm past the hole"
+}
+
+// The table's lines for the rotor's outline. The start is the last arc's own end, so that rounding
+// can't part them.
+fn outline(rotor: Rotor) -> Text {
+  arcs = rotor.joined_arcs()
+  last = arcs.last() else panic("a rotor has an outline")
+  var lines = "  Start:   {position(last.end())}\n"
+  for arc in arcs {
+    circle = "radius {length(arc.radius)} center {position(arc.center)}"
+    lines.add("  Arc:     to {position(arc.end())} {circle}\n")
+  }
+
+  lines
+}
+
+fn position(point: Point) -> Text { "{length(point.x)},{length(point.y)}" }
+
+// A length on the sheet, to the nearest 0.0001 mm.
+pub fn length(millimeters: F64) -> Text {
+  claim result != "-0.0000"
+
+  digits = millimeters.to_fixed(4)
+  if digits == "-0.0000" { "0.0000" } else { digits }
 }

@@ -53,6 +53,25 @@ fn arc_radius(guide: Polygon, rounding: Rounding, step: Int) -> F64 {
 
 pub fn Rotor.corner_count(self) -> Int { @guide.sides - 1 }
 
+// The outline as a machinist would make it, from the end of the first corner round to there again.
+// Neighboring arcs of one circle are joined, and sharp corners are left out. A round rotor has no
+// corner to end, so it's one arc from the x axis.
+pub fn Rotor.joined_arcs(self) -> List<Arc> {
+  // Neighbors meet at a tangent, so they're on one circle just if they have one radius. And
+  // `arc_radius` gives those the very same number.
+  first = @arcs.find_where(arc => arc.radius != @arcs[0].radius) else 0
+  var joined = List<Arc>()
+  for arc in @arcs[first..] + @arcs[..first] {
+    if edit joined.last() is some(last) and last.radius == arc.radius {
+      last.to = arc.to
+    } else {
+      joined.push(arc)
+    }
+  }
+
+  joined.filter(arc => arc.radius > 0.0)
+}
+
 pub fn Rotor.arc_facing(self, angle: F64) -> Arc {
   index = (angle / tau * F64(@arcs.size)).floor().to_int() else panic("an angle is finite")
   @arcs[index.floor_mod(@arcs.size)]

@@ -1,0 +1,93 @@
+import math { tau }
+import vectors { vec2 }
+import ./geometry { Polygon, Sides, direction }
+import ./readback { Curve, extent, table_curves }
+import ./rotor { Rounding }
+
+fn outline_for(sides: Sides, side_length: F64, rounding: Rounding) -> Text {
+  outline(Rotor(Polygon { sides, side_length }, rounding))
+}
+
+test "a length is the nearest of four places, and zero has no sign" {
+  expect [1.23456, -1.23454, -0.00004, -0.0, -0.00006].map(millimeters => length(millimeters))
+    == ["1.2346", "-1.2345", "0.0000", "0.0000", "-0.0001"]
+}
+
+test "a rounded lens starts where its first corner's arc ends" {
+  expect outline_for(3, 20.0, 20) == """
+      Start:   7.5056,1.0000
+      Arc:     to -7.5056,1.0000 radius 15.0111 center 0.0000,-12.0000
+      Arc:     to -7.5056,-1.0000 radius 1.1547 center -6.9282,0.0000
+      Arc:     to 7.5056,-1.0000 radius 15.0111 center 0.0000,12.0000
+      Arc:     to 7.5056,1.0000 radius 1.1547 center 6.9282,0.0000
+
+    """
+}
+
+test "a round rotor is one arc from the x axis, on every guide" {
+  guide = Polygon { sides: each(3..=64), side_length: each(1.0, 10_000.0) }
+  radius = guide.inradius().to_fixed(4)
+  expect outline(Rotor(guide, 100))
+    == "  Start:   {radius},0.0000\n  Arc:     to {radius},0.0000 radius {radius} center 0.0000,0.0000\n"
+}
+
+// Each arc has its ends on its circle, and the whole goes round the center just once.
+fn expect_closed(curves: [Curve]) {
+  expect curves[0].start == curves[curves.size - 1].end
+  var turned = 0.0
+  for curve in curves {
+    expect (curve.start - curve.center).length().is_near(curve.radius, 0.0002)
+    expect (curve.end - curve.center).length().is_near(curve.radius, 0.0002)
+    if curves.size > 1 { expect 0.0 < curve.span() < tau / 2.0 }
+    turned += curve.start.cross(curve.end).atan2(curve.start.dot(curve.end)).floor_mod(tau)
+  }
+
+  if curves.size > 1 { expect turned.is_near(tau, 1e-9) }
+}
+
+// The smallest guide has arcs of only 0.00015 mm. One that rounding closed up, or turned backward,
+// would be read as a whole circle.
+test "every guide's table is closed, with one line for each circle and none for a sharp corner" {
+  (sides, rounding) = (each(3..=64), each(0, 1, 99))
+  curves = table_curves(outline_for(sides, each(1.0, 10_000.0), rounding))
+  expect_closed(curves)
+
+  // A corner's two pieces are one arc, and so are the two in the middle if the sides are even.
+  circles = if sides % 2 == 0 { sides - 2 } else { sides - 1 }
+  per_corner = if rounding == 0 { circles - 1 } else { circles }
+  expect curves.size == per_corner * (sides - 1)
+  for index, curve in curves {
+    next = curves[(index + 1) % curves.size]
+    expect (curve.radius, curve.center) != (next.radius, next.center)
+  }
+
+  // The first corner is at the start, or else it's the last arc.
+  last = curves[curves.size - 1]
+  corner = if rounding == 0 { last.end } else { last.center }
+  expect corner.x > 0.0 and corner.y == 0.0
+}
+
+// A side of 20.0001 puts the Reuleaux triangle's corners on a tie between two roundings.
+test "a rotor made from the table alone touches every side of the guide and crosses none" (
+  sides: Sides,
+  rounding: Rounding,
+  size: u32,
+  turned: u16,
+) {
+  side_length = each(1.0, 20.0001, 10_000.0 - F64(size % 99_990_001) / 10_000.0)
+  guide = Polygon { sides, side_length }
+  curves = table_curves(outline(Rotor(guide, rounding)))
+  expect_closed(curves)
+
+  // Its center is where the pushes of all the sides balance.
+  angles = guide.side_angles()
+  extents = angles.map(angle => extent(curves, angle - tau * F64(turned) / 65521.0))
+  var center = vec2(0.0, 0.0)
+  for side, angle in angles {
+    center -= direction(angle).scale(2.0 * extents[side] / F64(sides))
+  }
+
+  for side, angle in angles {
+    expect (center.dot(direction(angle)) + extents[side]).is_near(guide.inradius(), 0.001)
+  }
+}
