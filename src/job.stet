@@ -47,6 +47,9 @@ pub fn Job.new(take rotor: Rotor, hole_side: F64, resolution: Resolution, play: 
   Job { rotor, poses, pace, hole, resolution, play }
 }
 
+// The opening to make, which is the guide with the play.
+pub fn Job.opening(self) -> Polygon { @rotor.guide.grown(@play) }
+
 fn overcut_at(rotor: Rotor, hole: Polygon, point: Point) -> F64 {
   rotor.distance_outside(point) + rotor.guide.inradius() - hole.inradius()
 }

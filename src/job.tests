@@ -293,6 +293,13 @@ test "play changes neither the rotor's path nor the cells" (
   expect loose.poses == exact.poses and loose.drill(tips).cells == exact.drill(tips).cells
 }
 
+test "each side of the opening is the play past the guide's" (setup: Setup, looseness: u8) {
+  job = setup.loose_job(looseness)
+  for corner in job.opening().corners() {
+    expect model.past_sides(job.rotor.guide, corner).is_near(job.play, 1e-9)
+  }
+}
+
 test "the most play that's accepted takes the center right up to the hole's side" {
   rotor = Rotor(Polygon { sides: each(3, 4, 5, 7), side_length: 14.0 }, each(0, 50, 100))
   hole = Polygon { ..rotor.guide, side_length: 8.5 }

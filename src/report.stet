@@ -1,10 +1,12 @@
 // Words the results for the machinist.
+import ./bit { Bit }
 import ./geometry { Point }
 import ./job { Job }
 import ./motion
 import ./plate { Plate }
 import ./rotor { Rotor }
 import ./search { Trial }
+import ./tip { Tip }
 
 // Describes the guide, the rotor and the hole.
 pub fn setup(job: Job) -> Text {
@@ -31,7 +33,7 @@ pub fn outcome(job: Job, title: Str, trial: Trial) -> Text {
   plate = trial.plate
   tally = plate.tally()
   """
-    {title}: {trial.tips.map(tip => "--tip {tip}").join(" ")}
+    {title}: {tip_options(trial.tips)}
       Cut:     {amount(plate, tally.cut)}, {tally.cut} cells
       Uncut:   {amount(plate, tally.uncut)}, {tally.uncut} cells
       Total:   {amount(plate, plate.starting_total)}, {plate.starting_total} cells
@@ -39,6 +41,8 @@ pub fn outcome(job: Job, title: Str, trial: Trial) -> Text {
 
     """
 }
+
+fn tip_options(tips: [Tip]) -> Text { tips.map(tip => "--tip {tip}").join(" ") }
 
 // The area of some cells, and their share of the hole.
 pub fn amount(plate: Plate, cell_count: Int) -> Text {
@@ -63,6 +67,16 @@ pub fn damage(job: Job, trial: Trial) -> Text? {
   // Rounding up keeps a slight overcut from reading as none.
   depth = max(((worst - motion.tolerance) * 1000.0).ceil(), 1.0) / 1000.0
   "{area(trial.plate, trial.plate.tally().gouged)}, up to {depth.to_fixed(3)} mm past the hole"
+}
+
+// The table that the bit is made from.
+pub fn sheet(job: Job, bit: Bit) -> Text {
+  opening = job.opening()
+  """
+    Sheet for {bit.source.word} tips: {tip_options(bit.tips)}
+      Opening: {opening.sides} sides of {length(opening.side_length)} mm
+    {outline(job.rotor)}
+    """
 }
 
 // The table's lines for the rotor's outline. The start is the last arc's own end, so that rounding

@@ -13,6 +13,20 @@ test "a length is the nearest of four places, and zero has no sign" {
     == ["1.2346", "-1.2345", "0.0000", "0.0000", "-0.0001"]
 }
 
+test "the table gives the tips and the opening, with the play, but the exact guide's rotor" {
+  job = Job(Rotor(Polygon { sides: 4, side_length: 20.0 }, 0), 19.0, 10, 0.05)
+  tips = [Tip { distance: 9.0, degrees: 0.0 }, Tip { distance: 1.23456, degrees: -7.5 }]
+  expect sheet(job, Bit { source: :given, tips }) == """
+    Sheet for your tips: --tip 9@0 --tip 1.23456@-7.5
+      Opening: 4 sides of 20.1000 mm
+      Start:   11.5470,0.0000
+      Arc:     to -5.7735,10.0000 radius 20.0000 center -5.7735,-10.0000
+      Arc:     to -5.7735,-10.0000 radius 20.0000 center 11.5470,0.0000
+      Arc:     to 11.5470,0.0000 radius 20.0000 center -5.7735,10.0000
+
+    """
+}
+
 test "a rounded lens starts where its first corner's arc ends" {
   expect outline_for(3, 20.0, 20) == """
       Start:   7.5056,1.0000

@@ -1,0 +1,31 @@
+// Chooses the tips that go on the sheet.
+import ./job { Job }
+import ./search { Trial }
+import ./tip { Tip }
+
+pub table Source | word: Str {
+  given          | "your"
+  standard       | "default"
+  suggested      | "suggested"
+}
+
+// The tips to make, and whose they are.
+pub data Bit { source: Source, tips: List<Tip> }
+
+// `first` has the machinist's tips, or else the default ones. Hers stay unless they cut outside,
+// and the default ones give way to any suggestion.
+pub fn choose(job: Job, first: Trial, is_default: Bool, suggestion: Trial?) -> Bit {
+  claim if not is_default and not first.cuts_outside(job) {
+    result.source == :given and identical(result.tips, first.tips)
+  } else if suggestion is some(found) {
+    result.source == :suggested and identical(result.tips, found.tips)
+  } else if is_default {
+    result.source == :standard and identical(result.tips, first.tips)
+  }
+
+  if suggestion is some(found) and (is_default or first.cuts_outside(job)) {
+    return Bit { source: :suggested, tips: found.tips }
+  }
+
+  Bit { source: if is_default { :standard } else { :given }, tips: first.tips }
+}

@@ -1,0 +1,43 @@
+import ./geometry { Polygon }
+import ./job { Play }
+import ./rotor { Rotor, Rounding }
+import ./search
+
+fn square_job(rounding: Rounding, play: Play) -> Job {
+  Job(Rotor(Polygon { sides: 4, side_length: 20.0 }, rounding), 20.0, 40, play)
+}
+
+fn on_corner(distance: F64) -> List<Tip> { [Tip { distance, degrees: 0.0 }] }
+
+fn bit_for(job: Job, tips: [Tip], is_default: Bool) -> Bit {
+  first = Trial(job, tips)
+  choose(job, first, is_default, search.suggest(job, first))
+}
+
+test "her tips stay, though others would cut more" {
+  tips = on_corner(each(0.0, 9.0, 11.489))
+  expect bit_for(square_job(0, 0.05), tips, false) == Bit { source: :given, tips }
+}
+
+test "her tips give way if any cuts outside, even if only the play lets it" {
+  bit = bit_for(square_job(0, 0.05), on_corner(9.0) + on_corner(each(11.49, 13.0)), false)
+  expect bit == Bit { source: :suggested, tips: on_corner(11.489) + on_corner(11.489) }
+}
+
+test "a tip that only grazes the hole gives way just if it removes a cell outside" {
+  cells = each(34, 35)
+  job = Job(Rotor(Polygon { sides: 3, side_length: 20.0 }, 0), 20.0, cells)
+  expect bit_for(job, on_corner(8.660255), false).source
+    == if cells == 35 { Source.suggested } else { Source.given }
+}
+
+test "the default tips stay unless some are suggested" {
+  sharp = square_job(0, 0.0)
+  tips = sharp.corner_tips()
+  expect bit_for(sharp, tips, true) == Bit { source: :standard, tips }
+
+  rounded = square_job(30, 0.0)
+  found = search.suggest(rounded, Trial(rounded, rounded.corner_tips())) else panic("none are")
+  expect bit_for(rounded, rounded.corner_tips(), true)
+    == Bit { source: :suggested, tips: found.tips }
+}
