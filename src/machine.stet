@@ -54,7 +54,8 @@ pub fn center_path(job: Job, pixel: F64) -> Text {
     """
 }
 
-fn rotor_outline(rotor: Rotor) -> Text {
+// The path data of the rotor, with its center on the origin.
+pub fn rotor_outline(rotor: Rotor) -> Text {
   var path = "M{pair(rotor.arcs[0].start())}"
   for arc in rotor.arcs {
     radius = number(arc.radius)

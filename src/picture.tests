@@ -1,27 +1,11 @@
 import ./geometry { Polygon, Sides }
-import ./readback { between, decimal, point_of }
+import ./readback { between, decimal, is_well_formed, point_of }
 import ./rotor { Rotor, Rounding }
 
 fn picture_of(sides: Sides, rounding: Rounding, tips: [Tip]) -> Text {
   job = Job(Rotor(Polygon { sides, side_length: 20.0 }, rounding), 20.0, 20)
   trial = Trial(job, tips)
   draw(job, [Panel { title: "Left", trial }, Panel { title: "Right", trial }])
-}
-
-// Whether the tags nest, their quotes pair up, and there's nothing that XML would want escaped.
-fn is_well_formed(markup: Str) -> Bool {
-  var open = List<Text>()
-  for piece in markup.split('<').list()[1..] {
-    (tag, some(_)) = piece.cut('>') else return false
-    if tag.count("\"") % 2 != 0 { return false }
-    if tag.strip_prefix("/") is some(name) {
-      if open.pop() != "{name}" { return false }
-    } else if not tag.ends_with("/") {
-      open.push(tag.cut(' ').0)
-    }
-  }
-
-  open.is_empty() and not markup.contains("&")
 }
 
 expect not is_well_formed(each("<g><a></g></a>", "<g>", "<g x=\"1/>", "<g"))

@@ -77,3 +77,19 @@ pub fn table_curves(printed: Str) -> List<Curve> {
 
   curves
 }
+
+// Whether the tags nest, their quotes pair up, and there's nothing that XML would want escaped.
+pub fn is_well_formed(markup: Str) -> Bool {
+  var open = List<Text>()
+  for piece in markup.split('<').list()[1..] {
+    (tag, some(_)) = piece.cut('>') else return false
+    if tag.count("\"") % 2 != 0 { return false }
+    if tag.strip_prefix("/") is some(name) {
+      if open.pop() != "{name}" { return false }
+    } else if not tag.ends_with("/") {
+      open.push(tag.cut(' ').0)
+    }
+  }
+
+  open.is_empty() and not markup.contains("&")
+}
