@@ -1,6 +1,7 @@
 import cli
 import io
 import system
+import ./bit
 import ./geometry { Polygon, Sides }
 import ./job { HoleTooSmall, Job, Play }
 import ./picture { Panel }
@@ -8,6 +9,7 @@ import ./plate { Resolution }
 import ./report
 import ./rotor { Rotor, Rounding }
 import ./search { Trial }
+import ./template
 import ./tip { Tip }
 
 type Length = F64 where 1.0 <= it <= 10_000.0, "must be from 1 to 10000 mm"
@@ -22,6 +24,7 @@ data Options {
   tips: List<Tip>,  // a tip's distance from the rotor's center, and angle from its first corner
   cells: Resolution = 400,  // how many cells span the hole
   play: Play = 0.0,  // how much farther out each side of the real opening is than the guide's
+  sheet: cli.File?,  // where to save a full-size template, as SVG, whose table then ends the report
 }
 
 Options is cli.Cli {
@@ -31,6 +34,7 @@ Options is cli.Cli {
   rounding as "--rounding PERCENT"
   tips as "--tip MM@DEGREES"
   play as "--play MM"
+  sheet as "--sheet FILE"
 }
 
 // The options don't fit together.
@@ -87,6 +91,12 @@ fn run(options: Options) {
   for panel in panels { sections.push(report.outcome(job, panel.title, panel.trial)) }
   if suggestion is none {
     sections.push("No safe tips were found that leave less uncut.\n")
+  }
+
+  if options.sheet is some(file) {
+    to_make = bit.choose(job, given, options.tips.is_empty(), suggestion)
+    io.save(file.path(), template.draw(job, to_make))
+    sections.push(report.sheet(job, to_make))
   }
 
   io.write_stdout(sections.join("\n"))

@@ -1,6 +1,7 @@
 // These tests run the real main on a simulated machine.
 import server/scenarios { CommandResult, read_file, run_command }
 import ./material
+import ./model
 import ./readback { between, decimal, paints, whole }
 import ./setups { GuideSize }
 
@@ -219,9 +220,9 @@ table Mistake | arguments: Str                              | message: Str {
 test "refuses options that can't work" with scenarios {
   mistake = each(Mistake.all)
   with_tool(() => {
-    expect drill(mistake.arguments)
+    expect drill(mistake.arguments + each("", " --sheet bit.svg"))
       == CommandResult { exit_code: 2, stderr: "squarehole: {mistake.message}\n" }
-    expect read_file("out.svg") is none
+    expect read_file("out.svg") is none and read_file("bit.svg") is none
   })
 }
 
@@ -230,7 +231,7 @@ test "the limits that a refusal gives are accepted" with scenarios {
   with_tool(() => { expect drill("--cells 10 {options}").exit_code == 0 })
 }
 
-test "play lets a tip cut outside, and the suggestion allows for it" with scenarios {
+test "play lets a tip cut outside, and the suggestion and the sheet allow for it" with scenarios {
   stdout = """
     Guide:   4 sides of 20 mm
     Rotor:   3 corners, 11.547 mm from its center
@@ -252,10 +253,21 @@ test "play lets a tip cut outside, and the suggestion allows for it" with scenar
       Outside: nothing
 
     """
+  sheet = """
+
+    Sheet for suggested tips: --tip 11.489@0
+      Opening: 4 sides of 20.1000 mm
+      Start:   11.5470,0.0000
+      Arc:     to -5.7735,10.0000 radius 20.0000 center -5.7735,-10.0000
+      Arc:     to -5.7735,-10.0000 radius 20.0000 center 11.5470,0.0000
+      Arc:     to 11.5470,0.0000 radius 20.0000 center -5.7735,10.0000
+
+    """
   options = "--cells 40 --tip 11.547@0 --play 0.05"
   with_tool(() => {
     expect drill(options) == CommandResult { stdout }
     expect_picture_matches_report(options)
+    expect drill("{options} --sheet bit.svg") == CommandResult { stdout: stdout + sheet }
   })
 }
 
@@ -370,9 +382,215 @@ test "the picture shows every removed cell as gone, however slightly a tip leave
   })
 }
 
+test "prints no report if either file can't be saved" with scenarios {
+  files = each("missing/file.svg --sheet bit.svg", "out.svg --sheet missing/file.svg")
+  with_tool(() => {
+    stderr = "squarehole: \"missing/file.svg\": no such file or folder\n"
+    expect run_command("{files} --cells 10") == CommandResult { exit_code: 1, stderr }
+  })
+}
+
 test "says when the picture can't be saved" with scenarios {
   with_tool(() => {
     stderr = "squarehole: \"missing/out.svg\": no such file or folder\n"
     expect run_command("missing/out.svg --cells 10") == CommandResult { exit_code: 1, stderr }
+  })
+}
+
+test "the sheet has the default tips if none are suggested" with scenarios {
+  stdout = """
+    Guide:   4 sides of 20 mm
+    Rotor:   3 corners, 11.547 mm from its center
+    Fit:     touches every side and crosses none, within 0.000001 mm
+    Center:  wanders up to 1.631 mm from the middle
+    Hole:    4 sides of 20 mm
+
+    Default tips: --tip 11.547@0 --tip 11.547@120 --tip 11.547@240
+      Cut:     397.440 mm² (99.36%), 621 cells
+      Uncut:   2.560 mm² (0.64%), 4 cells
+      Total:   400.000 mm² (100.00%), 625 cells
+      Outside: nothing
+
+    No safe tips were found that leave less uncut.
+
+    Sheet for default tips: --tip 11.547@0 --tip 11.547@120 --tip 11.547@240
+      Opening: 4 sides of 20.0000 mm
+      Start:   11.5470,0.0000
+      Arc:     to -5.7735,10.0000 radius 20.0000 center -5.7735,-10.0000
+      Arc:     to -5.7735,-10.0000 radius 20.0000 center 11.5470,0.0000
+      Arc:     to 11.5470,0.0000 radius 20.0000 center -5.7735,10.0000
+
+    """
+  with_tool(() => {
+    expect drill("--cells 25 --sheet bit.svg") == CommandResult { stdout }
+  })
+}
+
+test "the sheet keeps her tips, though better ones are suggested" with scenarios {
+  stdout = """
+    Guide:   4 sides of 20 mm
+    Rotor:   3 corners, 11.547 mm from its center
+    Fit:     touches every side and crosses none, within 0.000001 mm
+    Center:  wanders up to 1.631 mm from the middle
+    Hole:    4 sides of 20 mm
+
+    Your tips: --tip 9@0
+      Cut:     231.040 mm² (57.76%), 361 cells
+      Uncut:   168.960 mm² (42.24%), 264 cells
+      Total:   400.000 mm² (100.00%), 625 cells
+      Outside: nothing
+
+    Suggested tips: --tip 11.547@0
+      Cut:     397.440 mm² (99.36%), 621 cells
+      Uncut:   2.560 mm² (0.64%), 4 cells
+      Total:   400.000 mm² (100.00%), 625 cells
+      Outside: nothing
+
+    Sheet for your tips: --tip 9@0
+      Opening: 4 sides of 20.0000 mm
+      Start:   11.5470,0.0000
+      Arc:     to -5.7735,10.0000 radius 20.0000 center -5.7735,-10.0000
+      Arc:     to -5.7735,-10.0000 radius 20.0000 center 11.5470,0.0000
+      Arc:     to 11.5470,0.0000 radius 20.0000 center -5.7735,10.0000
+
+    """
+  with_tool(() => {
+    expect drill("--cells 25 --tip 9@0 --play 0 --sheet bit.svg") == CommandResult { stdout }
+  })
+}
+
+test "the sheet takes the suggested tips in place of the default ones" with scenarios {
+  stdout = """
+    Guide:   3 sides of 20 mm
+    Rotor:   2 corners, 8.083 mm from its center
+    Fit:     touches every side and crosses none, within 0.000001 mm
+    Center:  wanders up to 2.762 mm from the middle
+    Hole:    3 sides of 20 mm
+
+    Default tips: --tip 8.082@0 --tip 8.082@180
+      Cut:     166.667 mm² (96.53%), 500 cells
+      Uncut:   6.000 mm² (3.47%), 18 cells
+      Total:   172.667 mm² (100.00%), 518 cells
+      Outside: nothing
+
+    Suggested tips: --tip 7.975@356.25 --tip 7.975@183.75
+      Cut:     169.333 mm² (98.07%), 508 cells
+      Uncut:   3.333 mm² (1.93%), 10 cells
+      Total:   172.667 mm² (100.00%), 518 cells
+      Outside: nothing
+
+    Sheet for suggested tips: --tip 7.975@356.25 --tip 7.975@183.75
+      Opening: 3 sides of 20.0000 mm
+      Start:   7.5056,1.0000
+      Arc:     to -7.5056,1.0000 radius 15.0111 center 0.0000,-12.0000
+      Arc:     to -7.5056,-1.0000 radius 1.1547 center -6.9282,0.0000
+      Arc:     to 7.5056,-1.0000 radius 15.0111 center 0.0000,12.0000
+      Arc:     to 7.5056,1.0000 radius 1.1547 center 6.9282,0.0000
+
+    """
+  with_tool(() => {
+    expect drill("--sides 3 --rounding 20 --cells 20 --sheet bit.svg") == CommandResult { stdout }
+  })
+}
+
+test "default tips allow for the play, and the sheet's opening has it" with scenarios {
+  stdout = """
+    Guide:   5 sides of 12 mm
+    Rotor:   4 corners, 8.888 mm from its center
+    Fit:     touches every side and crosses none, within 0.000001 mm
+    Play:    0.1 mm at each side
+    Center:  wanders up to 0.643 mm from the middle
+    Hole:    5 sides of 12 mm
+
+    Default tips: --tip 8.782@0 --tip 8.782@90 --tip 8.782@180 --tip 8.782@270
+      Cut:     237.751 mm² (96.17%), 502 cells
+      Uncut:   9.472 mm² (3.83%), 20 cells
+      Total:   247.223 mm² (100.00%), 522 cells
+      Outside: nothing
+
+    No safe tips were found that leave less uncut.
+
+    Sheet for default tips: --tip 8.782@0 --tip 8.782@90 --tip 8.782@180 --tip 8.782@270
+      Opening: 5 sides of 12.1453 mm
+      Start:   8.8878,0.0000
+      Arc:     to 7.2668,3.1815 radius 11.4127 center -1.9663,-3.5267
+      Arc:     to 3.1815,7.2668 radius 18.4661 center -7.6726,-7.6726
+      Arc:     to 0.0000,8.8878 radius 11.4127 center -3.5267,-1.9663
+      Arc:     to -3.1815,7.2668 radius 11.4127 center 3.5267,-1.9663
+      Arc:     to -7.2668,3.1815 radius 18.4661 center 7.6726,-7.6726
+      Arc:     to -8.8878,0.0000 radius 11.4127 center 1.9663,-3.5267
+      Arc:     to -7.2668,-3.1815 radius 11.4127 center 1.9663,3.5267
+      Arc:     to -3.1815,-7.2668 radius 18.4661 center 7.6726,7.6726
+      Arc:     to 0.0000,-8.8878 radius 11.4127 center 3.5267,1.9663
+      Arc:     to 3.1815,-7.2668 radius 11.4127 center -3.5267,1.9663
+      Arc:     to 7.2668,-3.1815 radius 18.4661 center -7.6726,7.6726
+      Arc:     to 8.8878,0.0000 radius 11.4127 center -1.9663,3.5267
+
+    """
+  with_tool(() => {
+    expect drill("--sides 5 --guide 12 --cells 24 --play 0.1 --sheet bit.svg")
+      == CommandResult { stdout }
+  })
+}
+
+test "a round rotor's sheet has one arc" with scenarios {
+  stdout = """
+    Guide:   4 sides of 20 mm
+    Rotor:   3 corners, 10.000 mm from its center
+    Fit:     touches every side and crosses none, within 0.000001 mm
+    Play:    0.25 mm at each side
+    Center:  wanders up to 0.000 mm from the middle
+    Hole:    4 sides of 20 mm
+
+    Default tips: --tip 9.749@0 --tip 9.749@120 --tip 9.749@240
+      Cut:     300.000 mm² (75.00%), 300 cells
+      Uncut:   100.000 mm² (25.00%), 100 cells
+      Total:   400.000 mm² (100.00%), 400 cells
+      Outside: nothing
+
+    No safe tips were found that leave less uncut.
+
+    Sheet for default tips: --tip 9.749@0 --tip 9.749@120 --tip 9.749@240
+      Opening: 4 sides of 20.5000 mm
+      Start:   10.0000,0.0000
+      Arc:     to 10.0000,0.0000 radius 10.0000 center 0.0000,0.0000
+
+    """
+  with_tool(() => {
+    expect drill("--rounding 100 --cells 20 --play 0.25 --sheet bit.svg")
+      == CommandResult { stdout }
+  })
+}
+
+test "a sheet changes nothing else, and its tips are drawn and stay in the hole" (
+  sides: FewSides,
+  rounding: Rounding,
+  shrink: u8,
+  looseness: u8,
+  spots: [(u8, u8); 2],
+) with scenarios {
+  // Any rotor's center stays in these holes, with this much play.
+  (hole, play) = (20.0 - F64(shrink) / 100.0, F64(looseness) / 200.0)
+  given = spots[..each(0, 2)].map(spot => " --tip {F64(spot.0) / 15.0}@{spot.1}").join("")
+  options = "--sides {sides} --rounding {rounding} --cells 10 --hole {hole} --play {play}{given}"
+  with_tool(() => {
+    plain = drill(options)
+    picture = read_file("out.svg") else panic("there's no picture")
+    expect plain.exit_code == 0 and read_file("bit.svg") is none
+
+    stdout = drill("{options} --sheet bit.svg").stdout
+    expect read_file("out.svg") == picture
+    printed = stdout.strip_prefix("{plain.stdout}\nSheet for ") else panic("the report has changed")
+    drawn = read_file("bit.svg") else panic("there's no sheet")
+    words = between(printed, "tips: ", "\n").words().filter(word => word != "--tip")
+    expect words.size > 0 and drawn.count("<circle") == words.size
+
+    rotor = Rotor(Polygon { sides, side_length: 20.0 }, rounding)
+    for word in words {
+      expect drawn.contains(word)
+      tip = Tip.read(word) else panic("{word} can't be typed in")
+      expect model.rattled_past_sides(rotor, Polygon { sides, side_length: hole }, play, tip)
+        <= 1e-6
+    }
   })
 }
