@@ -58,4 +58,4 @@
   that corner's arc ends. Neighboring pieces of one circle are one arc, a sharp corner has no line, and
   a round rotor is one arc from the x axis. Lengths are to the nearest 0.0001 mm, and never -0.0000.
 - The sheet's page is as large as its contents at full size, and isn't split to suit a printer. On a
-  large page, the captions and the scale bar are larger too.
+  large page, the captions, the scale bar and the lines are larger too.

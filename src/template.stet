@@ -26,7 +26,7 @@ fn captions(job: Job, bit: Bit) -> List<Text> {
   opening = job.opening()
   var lines: List<Text> = [
     "Opening: {opening.sides} sides of {report.length(opening.side_length)} mm",
-    "Play: {job.play.abs().without_exponent()} mm at each side",
+    "Play: {job.play.abs()} mm at each side",
     "Hole: {job.hole.sides} sides of {job.hole.side_length} mm",
     "With {bit.source.word} tips, in mm@degrees:",
   ]
@@ -40,12 +40,16 @@ fn captions(job: Job, bit: Bit) -> List<Text> {
   lines + ["Print at 100%, and measure this bar to check:"]
 }
 
-// The width of the parts' lines, which mustn't swamp a tiny rotor or blur a large one's outline.
-fn pen(job: Job) -> F64 { (job.rotor.guide.inradius() / 50.0).clamp(0.03, 0.3) }
+// The width of the parts' lines. It's usually 0.25 mm, which would swamp a tiny rotor, and vanish
+// when a huge page is seen whole. A printer's own dot is about 0.05 mm.
+fn pen(job: Job) -> F64 {
+  inradius = job.rotor.guide.inradius()
+  max((inradius / 30.0).clamp(0.05, 0.25), inradius / 600.0)
+}
 
 // Draws a part with its center marked, at this place on the page. The part's own y points up.
 fn part(job: Job, id: Str, center: Point, drawing: Str) -> Text {
-  arm = number(max(0.15 * job.rotor.guide.inradius(), 5.0 * pen(job)))
+  arm = number(max(0.15 * job.rotor.guide.inradius(), 4.0 * pen(job)))
   """
     <g id="{id}" transform="translate({pair(center)}) scale(1 -1)" fill="none" stroke="black" stroke-width="{number(pen(job))}" stroke-linejoin="round">
     {drawing}

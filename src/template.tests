@@ -129,6 +129,9 @@ fn expect_laid_out(markup: Str) -> Point {
   (opening, rotor) = (part_bounds(group(markup, "opening")), part_bounds(group(markup, "rotor")))
   expect opening.high.x + 5.0 < rotor.low.x
 
+  line_width = decimal(attribute(group(markup, "rotor"), "stroke-width"))
+  expect line_width >= max(0.05, page.x / 10_000.0)
+
   size = decimal(attribute(markup, "font-size"))
   expect size >= 3.0
   things = texts(markup).map(line => text_bounds(line, size)) + [bar, opening, rotor]
