@@ -1,4 +1,5 @@
 import cli
+import file_details
 import io
 import system
 import ./bit
@@ -77,9 +78,21 @@ fn choose_tips(job: Job, given: [Tip]) -> List<Tip> {
   if given.is_empty() { job.corner_tips() } else { given }
 }
 
+// Whether both paths would be saved to one file, which needn't exist yet. A save follows a link
+// even if there's nothing at its end, but `is_within` doesn't.
+fn is_one_file(first: Path, second: Path) -> Bool {
+  (one, other) = (file_details.resolve_link(first), file_details.resolve_link(second))
+  io.is_same_file(one, other) or (io.is_within(one, other) and io.is_within(other, one))
+}
+
 fn run(options: Options) {
   job = plan_job(options)
-  given = Trial(job, choose_tips(job, options.tips))
+  tips = choose_tips(job, options.tips)
+  if options.sheet is some(file) and is_one_file(file.path(), options.out.path()) {
+    fail Refusal { message: "--sheet can't be the animation's file too" }
+  }
+
+  given = Trial(job, tips)
   title = if options.tips.is_empty() { "Default tips" } else { "Your tips" }
   suggestion = search.suggest(job, given)
   var panels: List<Panel> = [Panel { title, trial: given }]

@@ -1,5 +1,5 @@
 // These tests run the real main on a simulated machine.
-import server/scenarios { CommandResult, read_file, run_command }
+import server/scenarios { CommandResult, read_file, run_command, write_file }
 import ./material
 import ./model
 import ./readback { between, decimal, paints, whole }
@@ -379,6 +379,26 @@ test "the picture shows every removed cell as gone, however slightly a tip leave
       is_gone = painted.get(index) is some(paint) and paint.color != material.leftover_color
       expect is_gone == cell.is_removed()
     }
+  })
+}
+
+test "refuses a sheet that's the animation's file, and leaves that as it was" with scenarios {
+  (sheet, exists) = (each("out.svg", "./out.svg", "/here/out.svg"), each(false, true))
+  with_tool(() => {
+    if exists { write_file("out.svg", "earlier") }
+    before = read_file("out.svg")
+    stderr = "squarehole: --sheet can't be the animation's file too\n"
+    expect drill("--cells 20 --sheet {sheet}") == CommandResult { exit_code: 2, stderr }
+    expect read_file("out.svg") == before
+  })
+}
+
+test "an earlier sheet and picture are replaced, even if they're alike" with scenarios {
+  with_tool(() => {
+    for name in ["out.svg", "bit.svg"] { write_file(name, "earlier") }
+    expect drill("--cells 10 --sheet bit.svg").exit_code == 0
+    expect read_file("out.svg") is some(picture) and picture.contains("<animate")
+    expect read_file("bit.svg") is some(sheet) and sheet.contains("id=\"rotor\"")
   })
 }
 

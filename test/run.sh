@@ -31,3 +31,31 @@ grep -q 'mm past the hole' report
 # The smallest hole in the largest guide, where an edge strays by most of a cell between two steps.
 drill --sides 64 --guide 10000 --hole 3 --cells 200 --tip 62@0
 grep -q 'Uncut: .*, 0 cells' report
+
+# The largest sheet, with the most play. Its rotor has 62 arcs for each of its 63 corners.
+drill --sides 64 --guide 10000 --cells 1000 --rounding 1 --play 10 --sheet bit.svg
+test "$(grep -c '^  Arc:' report)" -eq 3906
+tail -n 1 bit.svg | grep -qx '</svg>'
+
+# Checks that these two names are refused as one file.
+refuse() {
+  status=0
+  "$PROGRAM" "$1" --cells 10 --sheet "$2" > report 2> message || status=$?
+  test "$status" -eq 2
+  test ! -s report
+  grep -q -e --sheet message
+}
+
+# A link counts even before there's a file at its end.
+mkdir folder
+ln -s . here
+ln -s ../new.svg folder/link.svg
+ln -s folder/link.svg chain.svg
+for name in here/new.svg folder/../new.svg folder/link.svg chain.svg; do
+  refuse new.svg "$name"
+  refuse "$name" new.svg
+  test ! -e new.svg
+done
+
+ln out.svg hard.svg
+refuse out.svg hard.svg
