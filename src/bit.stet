@@ -12,15 +12,24 @@ pub table Source | word: Str {
 // The tips to make, and whose they are.
 pub data Bit { source: Source, tips: List<Tip> }
 
+// No tip passes a side of the hole by more than 0.000001 mm, even with the play.
+pub spec fn Bit.stays_inside(self, job: Job) -> Bool {
+  every tip in @tips { not (job.overcut(tip) + job.play > 0.000001) }
+}
+
 // `first` has the machinist's tips, or else the default ones. Hers stay unless they cut outside,
 // and the default ones give way to any suggestion.
 pub fn choose(job: Job, first: Trial, is_default: Bool, suggestion: Trial?) -> Bit {
+  proved require if first.cuts_outside(job) { suggestion is not none }
+  proved require if suggestion is some(found) { not job.any_cuts_outside(found.tips) }
+
+  claim result.stays_inside(job)
   claim if not is_default and not first.cuts_outside(job) {
     result.source == :given and identical(result.tips, first.tips)
   } else if suggestion is some(found) {
     result.source == :suggested and identical(result.tips, found.tips)
-  } else if is_default {
-    result.source == :standard and identical(result.tips, first.tips)
+  } else {
+    is_default and result.source == :standard and identical(result.tips, first.tips)
   }
 
   if suggestion is some(found) and (is_default or first.cuts_outside(job)) {

@@ -86,6 +86,14 @@ fn is_one_file(first: Path, second: Path) -> Bool {
 }
 
 fn run(options: Options) {
+  // A refusal writes neither file, and there's no report until each has been saved.
+  claim if fails Refusal(_) { io.save never called }
+  claim before io.write_stdout(_) {
+    io.save never failed and io.save.calls.size == if options.sheet is none { 1 } else { 2 }
+  }
+
+  claim before io.save(_, _, _) { options.sheet is none or is_one_file returned false }
+
   job = plan_job(options)
   tips = choose_tips(job, options.tips)
   if options.sheet is some(file) and is_one_file(file.path(), options.out.path()) {

@@ -71,6 +71,8 @@ pub fn damage(job: Job, trial: Trial) -> Text? {
 
 // The table that the bit is made from.
 pub fn sheet(job: Job, bit: Bit) -> Text {
+  proved require bit.stays_inside(job)
+
   opening = job.opening()
   """
     Sheet for {bit.source.word} tips: {tip_options(bit.tips)}
