@@ -3,7 +3,7 @@
 ## Open questions about the spec
 - **Should tips on a sheet keep a wider margin?** They're judged on the exact rotor and opening, and
   clear the hole by as little as 0.000001 mm, as the ticket's cases require. The table is rounded to
-  0.0001 mm, so parts made to its very digits could carry a tip out by about that much. Asking for a
+  0.0001 mm, so parts made to its very digits could carry a tip out by a few times that. Asking for a
   hole that's slightly smaller covers this, and the shop's own tolerance.
 
 ## Rules that must always hold

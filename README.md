@@ -3,7 +3,8 @@
 Shows how a turning bit can drill a hole with corners. It builds a rounded rotor that turns snugly
 in a regular polygon, solves the path of its center, and works out what its cutting tips remove.
 Then it looks for tips that leave less uncut, prints a report and saves a looping SVG. Open that in
-a browser to watch the material disappear and the leftover corners light up.
+a browser to watch the material disappear and the leftover corners light up. It can also give you a
+sheet to make the bit from.
 
 ## Running it
 Build it with `stet build -o squarehole`, and then try:
@@ -12,9 +13,11 @@ Build it with `stet build -o squarehole`, and then try:
     ./squarehole timid.svg --tip 9@0 --tip 9@120 --tip 9@240
     ./squarehole lens.svg --sides 3 --rounding 20
     ./squarehole gouged.svg --sides 6 --hole 18 --tip 17.5@0
+    ./squarehole real.svg --play 0.05 --sheet bit.svg
 
-The first is the classic Reuleaux triangle, which misses about 1.2% of its square. The others also
-get suggested tips, which are drawn alongside and printed as options that you can paste back in.
+The first is the classic Reuleaux triangle, which misses about 1.2% of its square. The next three
+also get suggested tips, which are drawn alongside and printed as options that you can paste back in.
+The last allows 0.05 mm of clearance at each side of the guide, and saves a template.
 
 | Option | Meaning | Default |
 |-|-|-|
@@ -25,11 +28,21 @@ get suggested tips, which are drawn alongside and printed as options that you ca
 | `--tip MM@DEGREES` | A tip's distance from the rotor's center, and its angle counterclockwise from the first corner. Repeat it for more tips. | one toward each corner, as long as is safe |
 | `--cells N` | How many cells span the hole's inscribed circle, 10 to 1000. | 400 |
 | `--play MM` | How much farther out each side of the real opening is than the guide's, 0 to 10. Every tip counts as reaching that much farther. | 0 |
+| `--sheet FILE` | Saves a full-size template of the opening and the rotor, as SVG, and ends the report with their table. | none |
 
 Each tip is the end of a straight cutting edge that starts at the rotor's center. Areas are counted
 in cells, so more cells give finer figures. Most runs take a second or two. A hole that's a tenth of
 its guide or less can take 10 seconds, and on 1000 cells that, or dozens of tips, can take a minute
 or more. It exits with 2 for bad options, and 1 if it can't write.
+
+## Making the bit
+The sheet's table names the tips to make. They're yours unless they cut outside, and then the suggested
+ones. If you gave none, they're the suggested ones, or else the default ones. It then gives the side of
+the opening, with the play, and the rotor's outline as counterclockwise arcs, in millimeters. The
+rotor's center is 0,0, and its first corner is on the positive x axis.
+
+Print the template at 100%, not fitted to the paper, and measure its scale bar. Its page grows with the
+guide, and fits on A4 up to a square of about 60 mm.
 
 ## What's certain
 **Proved,** for any run that finishes:
@@ -39,16 +52,22 @@ or more. It exits with 2 for bad options, and 1 if it can't write.
   near a tip's edge and finds that the edge passes over it. That finding always takes in a nearby
   center that's on the edge as the step starts, and never one that stays well clear. The rest of it,
   and which cells count as near, are only tested.
-- A suggested tip clears the hole's sides by 0.000001 mm, going by a formula that covers the whole
-  turn. The formula is only tested.
+- A default or suggested tip clears the hole's sides by the play and 0.000001 mm more, going by a
+  formula that covers the whole turn. The formula is only tested.
+- By that formula, and with the play, no tip that's handed to the sheet's table or drawing passes the
+  hole's side by more than 0.000001 mm. Your own tips are chosen for it just if they don't cut outside.
+  That they're printed and drawn as chosen is only tested.
 - A suggestion has at least one tip and no more than you gave, and its cells are those that its tips
   cut.
-- You always get a suggestion if your tips remove a cell outside the hole, or by that formula pass
-  its side by more than 0.000001 mm. And you're never left with more uncut than if each of your tips
-  kept its angle and got the safe length that the program finds for it. That it's the longest safe
-  length is only tested.
+- You always get a suggestion if your tips remove a cell outside the hole, or by that formula and with
+  the play pass its side by more than 0.000001 mm. And you're never left with more uncut than if each
+  of your tips kept its angle and got the safe length that the program finds for it. That it's the
+  longest safe length is only tested.
 - If a cell outside the hole is removed, the program works out an area for the "Outside" line, and
   doesn't pass it as nothing. That the area is right, and is printed and drawn, is only tested.
+- A refusal of options that don't fit together saves neither file, and the report isn't printed until
+  each file has been saved. With a sheet, nothing is saved until the program has found that the two
+  are different files. That it finds this rightly, through links too, is only tested.
 
 **Checked on every run,** before anything is saved or printed:
 - The rotor touches every side and crosses none, within 0.000001 mm, all the way round. Three headings
@@ -73,5 +92,11 @@ If one of the first three failed, the program would stop. If the last fails, not
   saved picture, and compare them with the printed report, and with the plate where a tip grazes it.
 - That the animation keeps the rotor, its center and its contacts on their paths, between frames too.
   That it draws each tip where it is, and keeps the cells in time with the rotor.
+- That the play is as far as rattling can carry a tip toward a side, against a model that shifts the
+  rotor into each corner of its opening. And that it changes neither the path nor the cells.
+- That a rotor made from the printed table alone is closed, and touches every side of the exact guide
+  and crosses none, within 0.001 mm. The tests read the table back, for every number of sides.
+- That the template shows that same rotor at full size, with nothing off the page or overlapping, and
+  that asking for it changes nothing else.
 
 The search tries a fixed set of angles, so its tips may not be the best possible.
