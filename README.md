@@ -95,7 +95,7 @@ If one of the first three failed, the program would stop. If the last fails, not
 - That the play is as far as rattling can carry a tip toward a side, against a model that shifts the
   rotor into each corner of its opening. And that it changes neither the path nor the cells.
 - That a rotor made from the printed table alone is closed, and touches every side of the exact guide
-  and crosses none, within 0.001 mm. The tests read the table back, for every number of sides.
+  and crosses none, within 0.001 mm. The tests read the table back, on guides of any size.
 - That the template shows that same rotor at full size, with nothing off the page or overlapping, and
   that asking for it changes nothing else.
 
