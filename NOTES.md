@@ -1,10 +1,11 @@
 # Notes
 
 ## Open questions about the spec
-- **Should tips on a sheet keep a wider margin?** They're judged on the exact rotor and opening, and
-  clear the hole by as little as 0.000001 mm, as the ticket's cases require. The table is rounded to
-  0.0001 mm, so parts made to its very digits could carry a tip out by a few times that. Asking for a
-  hole that's slightly smaller covers this, and the shop's own tolerance.
+- **Is it right that `--step` only rounds down?** The ticket asks for the nearest multiple. But a
+  default or suggested tip is already as long as is safe, so any multiple above it breaks rule 4. In
+  the usual square, `--step 0.05` gives 11.5, though 11.55 is nearer to 11.547.
+- **Should the search look for the angles that suit the step?** It doesn't, since the ticket only asks
+  to round the tips. With a coarse step, other angles might leave less uncut.
 
 ## Rules that must always hold
 1. The rotor touches every side of the guide and crosses none, within 0.000001 mm, all the way round.
@@ -21,6 +22,9 @@
    every side and crossing none, within 0.001 mm. The sheet's drawing shows that same rotor.
 10. A refusal writes neither file, and no report is printed unless every file was written.
 11. Asking for a sheet changes nothing in the animation or the rest of the report.
+12. The distance of every default or suggested tip is a whole multiple of the step, wherever it's
+    printed or drawn.
+13. The step never changes a tip that I gave, or what's reported of it.
 
 ## Other rules
 - A tip is the outer end of a straight cutting edge from the rotor's center. The rotor itself only
@@ -46,7 +50,14 @@
   smallest hole.
 - A small hole gets no view of its own, and may take a long wait.
 - A suggestion never has more tips than were given, and may have fewer if the rest would add nothing.
-  Its distances are whole micrometers, and clear the hole's sides by the play and 0.000001 mm more.
+  Its tips clear the hole's sides by the play and 0.000001 mm more.
+- A default or suggested tip is rounded to the nearest multiple of the step that's safe, which is never
+  above it. One that's shorter than a step becomes 0, and cuts nothing.
+- The search finds its angles without the step. Its tips, and mine made as long as is safe, are then
+  rounded and compared, and on a tie I keep my angles. If neither set meets rule 5 once it's rounded,
+  nothing is suggested.
+- Tips on a sheet get no wider margin, so parts made to the table's very digits could carry one out by
+  a few times 0.0001 mm. I ask for a slightly smaller hole when my shop's tolerance calls for it.
 - A turn takes 12 seconds. The animation loops after one turn, or two if the cutting takes more than
   half a turn, and starts again on a fresh plate. A viewer that can't animate shows the finished hole.
 - The picture and the sheet each replace any file of that name. The picture is saved first, and stays
