@@ -5,7 +5,7 @@ import ./motion { Pace, Pose }
 import ./plate { Plate, Resolution, only_loses_cells }
 import ./rotor { Rotor }
 import ./sweep { Edge, Stroke }
-import ./tip { Tip }
+import ./tip { Tip, TipStep, finest_step }
 
 // How much farther out each side of the real opening is than the guide's, in millimeters. The rotor
 // can rattle that far toward any side. Its poses and the cells that it cuts take no account of it.
@@ -80,42 +80,40 @@ pub fn Job.any_cuts_outside(self, tips: [Tip]) -> Bool {
   tips.any(tip => @cuts_outside(tip))
 }
 
-// Returns the safe tip that's farthest out at this angle, in whole micrometers.
-pub fn Job.longest_safe_tip(self, degrees: F64) -> Tip {
+// Returns the safe tip that's farthest out at this angle, in whole steps. So a coarse step rounds
+// the finest one's tip down, even if the multiple above is nearer, since that one isn't safe.
+pub fn Job.longest_safe_tip(self, degrees: F64, step: TipStep = finest_step) -> Tip {
   claim @is_safe(result)
 
-  var safe = 0
-  var too_long = (2000.0 * @hole.circumradius()).to_int() else panic("a hole's size is finite")
+  micrometers_across =
+    (2000.0 * @hole.circumradius()).to_int() else panic("a hole's size is finite")
+  var safe = 0, too_long = micrometers_across.ceil_div(step.units)
   while too_long - safe > 1 {
     // It starts at the rotor's center, which the claim on Job says is safe.
-    invariant @is_safe(Tip { distance: F64(safe) / 1000.0, degrees })
+    invariant @is_safe(Tip.at_steps(safe, step, degrees))
 
     middle = (safe + too_long) / 2
-    if @is_safe(Tip { distance: F64(middle) / 1000.0, degrees }) {
-      safe = middle
-    } else {
-      too_long = middle
-    }
+    if @is_safe(Tip.at_steps(middle, step, degrees)) { safe = middle } else { too_long = middle }
   }
 
-  Tip { distance: F64(safe) / 1000.0, degrees }
+  Tip.at_steps(safe, step, degrees)
 }
 
 // Returns the longest safe tip that's `offset` degrees past one of the rotor's corners.
-pub fn Job.tip_near_corner(self, corner: Int, offset: F64) -> Tip {
+pub fn Job.tip_near_corner(self, corner: Int, offset: F64, step: TipStep = finest_step) -> Tip {
   claim @is_safe(result)
 
   degrees = 360.0 * F64(corner) / F64(@rotor.corner_count()) + offset
-  @longest_safe_tip(degrees.floor_mod(360.0).round_to(3))
+  @longest_safe_tip(degrees.floor_mod(360.0).round_to(3), step)
 }
 
 // The usual bit, with a tip toward each of the rotor's corners.
-pub fn Job.corner_tips(self) -> List<Tip> {
+pub fn Job.corner_tips(self, step: TipStep = finest_step) -> List<Tip> {
   claim are_safe(self, result)
   claim every tip in result { @overcut(tip) + @play <= -0.000001 }
   claim result.size == @rotor.guide.sides - 1
 
-  List.filled_by(@rotor.corner_count(), corner => @tip_near_corner(corner, 0.0))
+  List.filled_by(@rotor.corner_count(), corner => @tip_near_corner(corner, 0.0, step))
 }
 
 // Returns the plate after one whole turn, which is all that these tips will ever cut.

@@ -320,6 +320,30 @@ test "the longest safe tip stays inside, and a micrometer more wouldn't" (
   expect not job.is_safe(Tip { ..tip, distance: tip.distance + 0.001 })
 }
 
+test "a step rounds a tip down, even where the multiple above is nearer" {
+  (step, distance): (TipStep, F64) =
+    each((0.001, 11.547), (0.003, 11.547), (0.05, 11.5), (0.1, 11.5), (0.3, 11.4), (1, 11.0))
+  expect job_for(4, 0, 10).corner_tips(step)
+    == [0.0, 120.0, 240.0].map(degrees => Tip { distance, degrees })
+}
+
+test "a tip that would only graze the hole on its step is a whole step shorter" {
+  expect job_for(4, 100, 10).longest_safe_tip(0.0, 0.5).distance == 9.5
+}
+
+test "a tip is rounded to the nearest multiple of the step that's safe" (
+  setup: Setup,
+  looseness: u8,
+  spot: Spot,
+  step: TipStep,
+) {
+  job = setup.loose_job(looseness)
+  unrounded = job.longest_safe_tip(spot.tip(job).degrees)
+  rounded = job.longest_safe_tip(unrounded.degrees, step)
+  expect rounded == model.rounded_down(unrounded, step) and job.is_safe(rounded)
+  expect not job.is_safe(Tip { ..rounded, distance: rounded.distance + F64(step.units) / 1000.0 })
+}
+
 test "a tip that grazes the hole is neither safe nor outside" {
   job = job_for(4, 100, 10)
   tip = Tip { distance: 10.0, degrees: 0.0 }

@@ -4,7 +4,7 @@ import math { pi }
 import vectors { vec2 }
 import ./geometry { Point, Polygon }
 import ./rotor { Rotor }
-import ./tip { Tip }
+import ./tip { Millimeters, Tip, TipStep }
 
 const steps = 1440
 
@@ -56,6 +56,13 @@ pub fn rattled_past_sides(rotor: Rotor, hole: Polygon, play: F64, tip: Tip) -> F
   }
 
   farthest
+}
+
+// Rounds a tip by hand: reads its printed distance, and takes off what's over a whole step.
+pub fn rounded_down(tip: Tip, step: TipStep) -> Tip {
+  exact = Millimeters.read("{tip.distance}") else panic("{tip} isn't in whole micrometers")
+  over = Millimeters.units(exact.units % step.units)
+  Tip.read("{exact - over}@{tip.degrees}") else panic("{tip} can't be typed in")
 }
 
 // A cutting edge's root and direction at each step. Between two steps, a point that it watches is

@@ -29,6 +29,25 @@ pub fn Tip.point(self) -> Point {
   if @distance == 0.0 { vec2(0.0, 0.0) } else { direction(@angle()).scale(@distance) }
 }
 
+// An exact length, whose units are micrometers.
+pub type Millimeters = Decimal(3)
+
+// The finest step that the machinist can measure.
+pub type TipStep = Millimeters where 0.001 <= it <= 1, "must be from 0.001 to 1 mm"
+
+pub const finest_step: TipStep = 0.001
+
+// Returns the tip that's `count` steps from the rotor's center. Multiplying in micrometers keeps
+// stray digits out of its distance.
+pub fn Tip.at_steps(count: Int, step: TipStep, degrees: F64) -> Tip {
+  Tip { distance: F64(count * step.units) / 1000.0, degrees }
+}
+
+test "a tip on a step is printed with just the digits of that multiple" (step: TipStep, n: u32) {
+  exact = Millimeters.units(Int(n) * step.units).text().without_trailing_zeros()
+  expect "{Tip.at_steps(n, step, 7.25)}" == "{exact}@7.25"
+}
+
 test "a tip reads back as it's printed" (micrometers: u32, millidegrees: u32) {
   tip = Tip { distance: F64(micrometers) / 1000.0, degrees: F64(millidegrees % 360_000) / 1000.0 }
   expect Tip.read("{tip}") == tip
