@@ -5,7 +5,7 @@
 // path, so only the angles around one corner differ.
 import ./job { Job, are_safe }
 import ./plate { Plate }
-import ./tip { Tip }
+import ./tip { Tip, TipStep, finest_step }
 
 // How many angles are tried on each side of a corner.
 const angles_per_side = 24
@@ -27,8 +27,9 @@ pub fn Trial.cuts_outside(self, job: Job) -> Bool {
 }
 
 // Returns safe tips that do better than the given ones, or none if it finds none. They're no more
-// in number. Any safe tips are better than ones that cut outside the hole.
-pub fn suggest(job: Job, given: Trial) -> Trial? {
+// in number. Any safe tips are better than ones that cut outside the hole. They're rounded to
+// the step before they're judged, but the search for their angles takes no account of it.
+pub fn suggest(job: Job, given: Trial, step: TipStep = finest_step) -> Trial? {
   claim if result is some(found) {
     every tip in found.tips {
       job.overcut(tip) + job.play <= -0.000001 and not job.cuts_outside(tip)
@@ -57,11 +58,11 @@ pub fn suggest(job: Job, given: Trial) -> Trial? {
 
   // She's never left with more uncut than if she'd just made each tip as long as is safe.
   claim (result?.plate else given.plate).tally().uncut
-    <= job.drill(resize(job, given.tips)).tally().uncut
+    <= job.drill(resize(job, given.tips, step)).tally().uncut
 
   // On a tie, the machinist keeps her own angles.
-  resized = Trial(job, resize(job, given.tips))
-  moved = Trial(job, choose_tips(job, given.tips.size))
+  resized = Trial(job, resize(job, given.tips, step))
+  moved = Trial(job, resize(job, choose_tips(job, given.tips.size), step))
   best = if moved.plate.tally().uncut < resized.plate.tally().uncut { moved } else { resized }
 
   tally = best.plate.tally()
@@ -71,11 +72,12 @@ pub fn suggest(job: Job, given: Trial) -> Trial? {
   if is_better { best } else { none }
 }
 
-fn resize(job: Job, tips: [Tip]) -> List<Tip> {
+// Makes each tip as long as is safe, in whole steps.
+fn resize(job: Job, tips: [Tip], step: TipStep) -> List<Tip> {
   claim result.size == tips.size and are_safe(job, result)
   claim every index, tip in tips { identical(result[index].degrees, tip.degrees) }
 
-  tips.map(tip => job.longest_safe_tip(tip.degrees))
+  tips.map(tip => job.longest_safe_tip(tip.degrees, step))
 }
 
 // Chooses up to `count` tips. They go to the corners in turn, to share the load.

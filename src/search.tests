@@ -8,7 +8,9 @@ fn job_for(sides: Sides, rounding: Rounding, hole_side: F64) -> Job {
   Job(Rotor(Polygon { sides, side_length: 20.0 }, rounding), hole_side, 60)
 }
 
-fn suggested_tips(job: Job, tips: [Tip]) -> List<Tip>? { suggest(job, Trial(job, tips))?.tips }
+fn suggested_tips(job: Job, tips: [Tip], step: TipStep = finest_step) -> List<Tip>? {
+  suggest(job, Trial(job, tips), step)?.tips
+}
 
 test "a timid tip is moved out to the rotor's corner" {
   expect suggested_tips(job_for(4, 0, 20.0), [Tip { distance: 8.0, degrees: 30.0 }])
@@ -103,6 +105,47 @@ test "no default or suggested tip leaves the hole, however the rotor rattles" (
   job = Setup { ..setup, sides }.loose_job(looseness)
   suggested = suggested_tips(job, spots.map(spot => spot.tip(job))) else []
   for tip in job.corner_tips() + suggested {
+    expect model.rattled_past_sides(job.rotor, job.hole, job.play, tip) < -0.00000099
+  }
+}
+
+test "a step shortens the suggested tips, and leaves their angles" {
+  job = Job(Rotor(Polygon { sides: 3, side_length: 20.0 }, 20), 20.0, 20)
+  timid = [90.0, 270.0].map(degrees => Tip { distance: 1.0, degrees })
+  (step, distance): (TipStep, F64) = each((0.001, 7.975), (0.05, 7.95), (1, 7.0))
+  expect suggested_tips(job, timid, step)
+    == [356.25, 183.75].map(degrees => Tip { distance, degrees })
+}
+
+test "nothing is suggested if rounding takes away the gain" {
+  job = job_for(4, 0, 20.0)
+  tips = [Tip { distance: each(11.0, 11.2), degrees: 0.0 }]
+  expect suggested_tips(job, tips) is not none
+  expect suggested_tips(job, tips, 1) is none
+}
+
+test "a tip that cuts outside is pulled in, even if no whole step is safe" {
+  job = Job(Rotor(Polygon { sides: 4, side_length: 1.0 }, 0), 1.0, 10)
+  expect suggested_tips(job, [Tip { distance: 0.7, degrees: 30.0 }], 1)
+    == [Tip { distance: 0.0, degrees: 30.0 }]
+}
+
+test "a step suggests what rounding by hand and drilling again would" (
+  setup: Setup,
+  sides: SomeSides,
+  looseness: u8,
+  spots: Spots,
+  step: TipStep,
+) {
+  job = Setup { ..setup, sides }.loose_job(looseness)
+  given = Trial(job, spots.map(spot => spot.tip(job)))
+  own = given.tips.map(tip => model.rounded_down(job.longest_safe_tip(tip.degrees), step))
+  moved = choose_tips(job, spots.size).map(tip => model.rounded_down(tip, step))
+  best = if job.drill(moved).tally().uncut < job.drill(own).tally().uncut { moved } else { own }
+  is_better = job.drill(best).tally().uncut < given.plate.tally().uncut or given.cuts_outside(job)
+  expect suggest(job, given, step)?.tips == if is_better { some(best) } else { none }
+
+  for tip in job.corner_tips(step) + best {
     expect model.rattled_past_sides(job.rotor, job.hole, job.play, tip) < -0.00000099
   }
 }
