@@ -11,7 +11,7 @@ import ./report
 import ./rotor { Rotor, Rounding }
 import ./search { Trial }
 import ./template
-import ./tip { Tip }
+import ./tip { Tip, TipStep, finest_step }
 
 type Length = F64 where 1.0 <= it <= 10_000.0, "must be from 1 to 10000 mm"
 
@@ -25,6 +25,7 @@ data Options {
   tips: List<Tip>,  // a tip's distance from the rotor's center, and angle from its first corner
   cells: Resolution = 400,  // how many cells span the hole
   play: Play = 0.0,  // how much farther out each side of the real opening is than the guide's
+  step: TipStep = finest_step,  // default and suggested tips are rounded down to a multiple of this
   sheet: cli.File?,  // where to save a full-size template, as SVG, whose table then ends the report
 }
 
@@ -35,6 +36,7 @@ Options is cli.Cli {
   rounding as "--rounding PERCENT"
   tips as "--tip MM@DEGREES"
   play as "--play MM"
+  step as "--step MM"
   sheet as "--sheet FILE"
 }
 
@@ -66,7 +68,7 @@ fn advice(problem: HoleTooSmall, play: Play) -> Text {
   "--hole must be at least {shortest} mm{condition}, or the rotor's center would wander out of it"
 }
 
-fn choose_tips(job: Job, given: [Tip]) -> List<Tip> {
+fn choose_tips(job: Job, given: [Tip], step: TipStep) -> List<Tip> {
   claim if succeeds { result.size > 0 }
 
   // The plate grows to cover the tips, so they need a limit. One this long is never in the hole.
@@ -75,7 +77,7 @@ fn choose_tips(job: Job, given: [Tip]) -> List<Tip> {
     fail Refusal { message: "--tip {tip} is far outside the hole: the limit is {longest} mm" }
   }
 
-  if given.is_empty() { job.corner_tips() } else { given }
+  if given.is_empty() { job.corner_tips(step) } else { given }
 }
 
 // Whether both paths would be saved to one file, which needn't exist yet. A save follows a link
@@ -95,14 +97,14 @@ fn run(options: Options) {
   claim before io.save(_, _, _) { options.sheet is none or is_one_file returned false }
 
   job = plan_job(options)
-  tips = choose_tips(job, options.tips)
+  tips = choose_tips(job, options.tips, options.step)
   if options.sheet is some(file) and is_one_file(file.path(), options.out.path()) {
     fail Refusal { message: "--sheet can't be the animation's file too" }
   }
 
   given = Trial(job, tips)
   title = if options.tips.is_empty() { "Default tips" } else { "Your tips" }
-  suggestion = search.suggest(job, given)
+  suggestion = search.suggest(job, given, options.step)
   var panels: List<Panel> = [Panel { title, trial: given }]
   if suggestion is some(trial) { panels.push(Panel { title: "Suggested tips", trial }) }
 

@@ -37,6 +37,10 @@ drill --sides 64 --guide 10000 --cells 1000 --rounding 1 --play 10 --sheet bit.s
 test "$(grep -c '^  Arc:' report)" -eq 3906
 tail -n 1 bit.svg | grep -qx '</svg>'
 
+# The longest tips, on a step that no float holds exactly.
+drill --sides 64 --guide 10000 --cells 1000 --step 0.7
+grep -q 'Default tips: --tip 101802.4@0 ' report
+
 # Checks that these two names are refused as one file.
 refuse() {
   status=0
