@@ -5,7 +5,7 @@ import ./motion { Pace, Pose }
 import ./plate { Plate, Resolution, only_loses_cells }
 import ./rotor { Rotor }
 import ./sweep { Edge, Stroke }
-import ./tip { Tip, TipStep, finest_step }
+import ./tip { Tip, TipStep, are_on_step, finest_step }
 
 // How much farther out each side of the real opening is than the guide's, in millimeters. The rotor
 // can rattle that far toward any side. Its poses and the cells that it cuts take no account of it.
@@ -83,7 +83,8 @@ pub fn Job.any_cuts_outside(self, tips: [Tip]) -> Bool {
 // Returns the safe tip that's farthest out at this angle, in whole steps. So a coarse step rounds
 // the finest one's tip down, even if the multiple above is nearer, since that one isn't safe.
 pub fn Job.longest_safe_tip(self, degrees: F64, step: TipStep = finest_step) -> Tip {
-  claim @is_safe(result)
+  claim @is_safe(result) and result.is_on_step(step)
+  claim identical(result.degrees, degrees)
 
   micrometers_across =
     (2000.0 * @hole.circumradius()).to_int() else panic("a hole's size is finite")
@@ -101,7 +102,7 @@ pub fn Job.longest_safe_tip(self, degrees: F64, step: TipStep = finest_step) -> 
 
 // Returns the longest safe tip that's `offset` degrees past one of the rotor's corners.
 pub fn Job.tip_near_corner(self, corner: Int, offset: F64, step: TipStep = finest_step) -> Tip {
-  claim @is_safe(result)
+  claim @is_safe(result) and result.is_on_step(step)
 
   degrees = 360.0 * F64(corner) / F64(@rotor.corner_count()) + offset
   @longest_safe_tip(degrees.floor_mod(360.0).round_to(3), step)
@@ -109,7 +110,7 @@ pub fn Job.tip_near_corner(self, corner: Int, offset: F64, step: TipStep = fines
 
 // The usual bit, with a tip toward each of the rotor's corners.
 pub fn Job.corner_tips(self, step: TipStep = finest_step) -> List<Tip> {
-  claim are_safe(self, result)
+  claim are_safe(self, result) and are_on_step(result, step)
   claim every tip in result { @overcut(tip) + @play <= -0.000001 }
   claim result.size == @rotor.guide.sides - 1
 

@@ -11,7 +11,7 @@ import ./report
 import ./rotor { Rotor, Rounding }
 import ./search { Trial }
 import ./template
-import ./tip { Tip, TipStep, finest_step }
+import ./tip { Tip, TipStep, are_on_step, finest_step }
 
 type Length = F64 where 1.0 <= it <= 10_000.0, "must be from 1 to 10000 mm"
 
@@ -70,6 +70,9 @@ fn advice(problem: HoleTooSmall, play: Play) -> Text {
 
 fn choose_tips(job: Job, given: [Tip], step: TipStep) -> List<Tip> {
   claim if succeeds { result.size > 0 }
+  claim if succeeds {
+    if given.is_empty() { are_on_step(result, step) } else { identical(result, given) }
+  }
 
   // The plate grows to cover the tips, so they need a limit. One this long is never in the hole.
   longest = (2.0 * job.hole.circumradius()).ceil()
@@ -87,6 +90,11 @@ fn is_one_file(first: Path, second: Path) -> Bool {
   io.is_same_file(one, other) or (io.is_within(one, other) and io.is_within(other, one))
 }
 
+// They're just the tips that the machinist typed, or else they're all on her step.
+spec fn are_hers_or_on_step(tips: [Tip], options: Options) -> Bool {
+  identical(tips, options.tips) or are_on_step(tips, options.step)
+}
+
 fn run(options: Options) {
   // A refusal writes neither file, and there's no report until each has been saved.
   claim if fails Refusal(_) { io.save never called }
@@ -95,6 +103,19 @@ fn run(options: Options) {
   }
 
   claim before io.save(_, _, _) { options.sheet is none or is_one_file returned false }
+
+  // Her own tips are drilled as she typed them.
+  claim before search.suggest(_, first, _) {
+    options.tips.is_empty() or identical(first.tips, options.tips)
+  }
+
+  // Any others that are printed or drawn are on her step.
+  claim before report.outcome(_, _, trial) { are_hers_or_on_step(trial.tips, options) }
+  claim before report.sheet(_, made) { are_hers_or_on_step(made.tips, options) }
+  claim before template.draw(_, made) { are_hers_or_on_step(made.tips, options) }
+  claim before picture.draw(_, drawn) {
+    every panel in drawn { are_hers_or_on_step(panel.trial.tips, options) }
+  }
 
   job = plan_job(options)
   tips = choose_tips(job, options.tips, options.step)

@@ -5,7 +5,7 @@
 // path, so only the angles around one corner differ.
 import ./job { Job, are_safe }
 import ./plate { Plate }
-import ./tip { Tip, TipStep, finest_step }
+import ./tip { Tip, TipStep, are_on_step, finest_step }
 
 // How many angles are tried on each side of a corner.
 const angles_per_side = 24
@@ -40,6 +40,7 @@ pub fn suggest(job: Job, given: Trial, step: TipStep = finest_step) -> Trial? {
     min(1, given.tips.size) <= found.tips.size <= given.tips.size
   }
 
+  claim if result is some(found) { are_on_step(found.tips, step) }
   claim if result is some(found) { identical(found.plate, job.drill(found.tips)) }
 
   // This one is checked below, since only geometry says that a safe tip removes no cell outside.
@@ -74,7 +75,7 @@ pub fn suggest(job: Job, given: Trial, step: TipStep = finest_step) -> Trial? {
 
 // Makes each tip as long as is safe, in whole steps.
 fn resize(job: Job, tips: [Tip], step: TipStep) -> List<Tip> {
-  claim result.size == tips.size and are_safe(job, result)
+  claim result.size == tips.size and are_safe(job, result) and are_on_step(result, step)
   claim every index, tip in tips { identical(result[index].degrees, tip.degrees) }
 
   tips.map(tip => job.longest_safe_tip(tip.degrees, step))

@@ -37,9 +37,20 @@ pub type TipStep = Millimeters where 0.001 <= it <= 1, "must be from 0.001 to 1 
 
 pub const finest_step: TipStep = 0.001
 
+// The distance is a whole number of steps, as nearly as a float can be.
+pub spec fn Tip.is_on_step(self, step: TipStep) -> Bool {
+  any count: Int { identical(@distance, F64(count * step.units) / 1000.0) }
+}
+
+pub spec fn are_on_step(tips: [Tip], step: TipStep) -> Bool {
+  every tip in tips { tip.is_on_step(step) }
+}
+
 // Returns the tip that's `count` steps from the rotor's center. Multiplying in micrometers keeps
 // stray digits out of its distance.
 pub fn Tip.at_steps(count: Int, step: TipStep, degrees: F64) -> Tip {
+  claim result.is_on_step(step)
+
   Tip { distance: F64(count * step.units) / 1000.0, degrees }
 }
 
