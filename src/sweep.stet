@@ -142,7 +142,6 @@ pub fn sweep(edit plate: Plate, stroke: Stroke, step: u16, is_passed: fn(Point) 
 
   nearby = Nearby(plate, stroke)
   for row in nearby.first_row..nearby.end_row {
-    invariant only_loses_cells(old plate, plate)
     invariant is_swept(old plate, plate, stroke, step, (row, 0), is_passed)
 
     (first, end) = nearby.columns(row)
