@@ -28,6 +28,7 @@ The last allows 0.05 mm of clearance at each side of the guide, and saves a temp
 | `--tip MM@DEGREES` | A tip's distance from the rotor's center, and its angle counterclockwise from the first corner. Repeat it for more tips. | one toward each corner, as long as is safe |
 | `--cells N` | How many cells span the hole's inscribed circle, 10 to 1000. | 400 |
 | `--play MM` | How much farther out each side of the real opening is than the guide's, 0 to 10. Every tip counts as reaching that much farther. | 0 |
+| `--step MM` | The finest step that you can measure, in whole micrometers from 0.001 to 1. Default and suggested tips are rounded down to a multiple of it. | 0.001 |
 | `--sheet FILE` | Saves a full-size template of the opening and the rotor, as SVG, and ends the report with their table. | none |
 
 Each tip is the end of a straight cutting edge that starts at the rotor's center. Areas are counted
@@ -36,6 +37,11 @@ its guide or less can take 10 seconds, and on 1000 cells that, or dozens of tips
 or more. It exits with 2 for bad options, and 1 if it can't write.
 
 ## Making the bit
+If your calipers read to 0.05 mm, add `--step 0.05`, and the usual square's tips are 11.5 mm and not
+11.547. They're always rounded down, since the multiple above wouldn't be safe, so a tip that's shorter
+than one step becomes 0. The report, the animation and the sheet are those of the rounded tips. Tips
+that you give are used as you typed them, and no angle or other length is rounded to the step.
+
 The sheet's table names the tips to make. They're yours unless they cut outside, and then the suggested
 ones. If you gave none, they're the suggested ones, or else the default ones. It then gives the side of
 the opening, with the play, and the rotor's outline as counterclockwise arcs, in millimeters. The
@@ -54,6 +60,9 @@ guide, and fits on A4 up to a square of about 60 mm.
   and which cells count as near, are only tested.
 - A default or suggested tip clears the hole's sides by the play and 0.000001 mm more, going by a
   formula that covers the whole turn. The formula is only tested.
+- A default or suggested tip's distance is a whole multiple of the step, in the tips that are handed to
+  the report, the animation and the sheet. Your own tips are drilled just as you gave them, whatever
+  the step. That tips are printed and drawn as they're handed over is only tested.
 - By that formula, and with the play, no tip that's handed to the sheet's table or drawing passes the
   hole's side by more than 0.000001 mm. Your own tips are chosen for it just if they don't cut outside.
   That they're printed and drawn as chosen is only tested.
@@ -61,8 +70,8 @@ guide, and fits on A4 up to a square of about 60 mm.
   cut.
 - You always get a suggestion if your tips remove a cell outside the hole, or by that formula and with
   the play pass its side by more than 0.000001 mm. And you're never left with more uncut than if each
-  of your tips kept its angle and got the safe length that the program finds for it. That it's the
-  longest safe length is only tested.
+  of your tips kept its angle and got the safe length that the program finds for it, in whole steps.
+  That it's the longest such length is only tested.
 - If a cell outside the hole is removed, the program works out an area for the "Outside" line, and
   doesn't pass it as nothing. That the area is right, and is printed and drawn, is only tested.
 - A refusal of options that don't fit together saves neither file, and the report isn't printed until
@@ -87,6 +96,8 @@ If one of the first three failed, the program would stop. If the last fails, not
   tested on guides with every number of sides.
 - Which cells are in the hole, including the one on a triangle's apex, and which holes are refused.
 - That a tip cuts the same cells at 0, 360 and -360 degrees.
+- That a rounded tip is at the nearest safe multiple of the step, and is printed with no stray digits.
+  And that the step changes nothing that's reported of your own tips, or of the rotor and the opening.
 - That a suggestion cuts the same when you type it back in.
 - That the report and the picture show the cells that were counted. The tests count the cells in the
   saved picture, and compare them with the printed report, and with the plate where a tip grazes it.
@@ -99,4 +110,5 @@ If one of the first three failed, the program would stop. If the last fails, not
 - That the template shows that same rotor at full size, with nothing off the page or overlapping, and
   that asking for it changes nothing else.
 
-The search tries a fixed set of angles, so its tips may not be the best possible.
+The search tries a fixed set of angles, and rounds to the step only afterward, so its tips may not be
+the best possible.
