@@ -51,32 +51,39 @@ Print the template at 100%, not fitted to the paper, and measure its scale bar. 
 guide, and fits on A4 up to a square of about 60 mm.
 
 ## What's certain
-**Proved,** for any run that finishes:
+**Proved,** for any run that finishes. A tip is *safe* here if it clears the hole's sides by the play and
+0.000001 mm more. Tips *cut outside* if they remove a cell outside the hole, or with the play pass its
+side by more than 0.000001 mm.
 - As the rotor turns, a removed cell never returns, and no cell enters or leaves the hole.
 - The counts of cut and uncut cells always add up to the hole's starting total.
-- A turn leaves out no step and no tip. A cell is removed just if, in some step, the program finds it
-  near a tip's edge and finds that the edge passes over it. That finding always takes in a nearby
-  center that's on the edge as the step starts, and never one that stays well clear. The rest of it,
-  and which cells count as near, are only tested.
-- A default or suggested tip clears the hole's sides by the play and 0.000001 mm more, going by a
-  formula that covers the whole turn. The formula is only tested.
-- A default or suggested tip's distance is a whole multiple of the step, in the tips that are handed to
-  the report, the animation and the sheet. Your own tips are drilled just as you gave them, whatever
-  the step. That tips are printed and drawn as they're handed over is only tested.
-- By that formula, and with the play, no tip that's handed to the sheet's table or drawing passes the
-  hole's side by more than 0.000001 mm. Your own tips are chosen for it just if they don't cut outside.
-  That they're printed and drawn as chosen is only tested.
-- A suggestion has at least one tip and no more than you gave, and its cells are those that its tips
-  cut.
-- You always get a suggestion if your tips remove a cell outside the hole, or by that formula and with
-  the play pass its side by more than 0.000001 mm. And you're never left with more uncut than if each
-  of your tips kept its angle and got the safe length that the program finds for it, in whole steps.
-  That it's the longest such length is only tested.
-- If a cell outside the hole is removed, the program works out an area for the "Outside" line, and
-  doesn't pass it as nothing. That the area is right, and is printed and drawn, is only tested.
-- A refusal of options that don't fit together saves neither file, and the report isn't printed until
-  each file has been saved. With a sheet, nothing is saved until the program has found that the two
-  are different files. That it finds this rightly, through links too, is only tested.
+- A turn follows every tip through every quarter of a degree, and removes just the cells that it finds
+  under an edge. Of the cells that it looks at, it always finds one whose center is on the edge as a
+  move starts, and never one that stays well clear. Which cells it looks at, and what it finds for
+  those in between, are only tested.
+- Default and suggested tips are safe, and their distances are whole multiples of `--step`.
+- Your own tips are drilled just as you gave them, whatever the step.
+- The sheet has your tips if they don't cut outside, and the suggested ones if they do. No tip on it
+  passes the hole's side by more than 0.000001 mm, even with the play.
+- You always get a suggestion if your tips cut outside.
+- A suggestion has at least one tip, and no more than the ones that it replaces. Its cells are those
+  that its tips cut.
+- The suggestion, or your own tips if there's none, leaves no more uncut than your angles would with
+  the safe lengths that the program finds for them.
+- If a cell outside the hole is removed, the "Outside" line never says "nothing". Its figures are only
+  tested.
+- If the options are refused because they don't fit together, neither file is saved. The report isn't
+  printed until each file has been saved.
+- With a sheet, nothing is saved until the program has found that the two are different files. That it
+  finds this rightly, through links too, is only tested.
+
+Those proofs share three gaps, which are only tested:
+- **The formula.** How near a tip comes to the hole's sides is worked out by one formula for the whole
+  turn. The proofs take it as right.
+- **The way in and out.** Most of the proofs are about one part of the work. They don't show that each
+  part gets the guide, hole, play and tips that it should, or that its answer is then printed and drawn
+  rightly, under the right heading.
+- **A useful length.** A tip of length 0 is safe and on every step, so the proofs would allow it. They
+  don't show that a default or suggested tip is as long as it could be.
 
 **Checked on every run,** before anything is saved or printed:
 - The rotor touches every side and crosses none, within 0.000001 mm, all the way round. Three headings
@@ -92,8 +99,8 @@ If one of the first three failed, the program would stop. If the last fails, not
 - That every cell whose center an edge really passes over is removed, and no other. The tests aim
   edges at cells, at any moment of the turn, and compare with a slow model, for several tips and holes
   of any size. They also use a round rotor's exact circle and the Reuleaux triangle's known area.
-- The bound on how far an edge strays between two steps. It's worked out from the rotor's arcs, and
-  tested on guides with every number of sides.
+- The bound on how far an edge strays within a quarter of a degree. It's worked out from the rotor's
+  arcs, and tested on guides with every number of sides.
 - Which cells are in the hole, including the one on a triangle's apex, and which holes are refused.
 - That a tip cuts the same cells at 0, 360 and -360 degrees.
 - That a rounded tip is at the nearest safe multiple of the step, and is printed with no stray digits.
