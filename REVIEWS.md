@@ -40,3 +40,39 @@ These all follow NOTES.md, but could hurt a user.
 - 28 large or awkward runs, such as small holes, 63 tips and 1000 cells. The slowest was
   `--sides 20 --hole 4 --cells 1000`, at 36 seconds with three others running.
 - Six animations, stopped partway or at the end of a turn, and five sheets, in Chromium.
+
+## 2027-01-09, a second look (at 9ef7b40)
+I found no new bug. The one above, in a refusal's advice, is still there.
+
+### For the owner to decide
+Neither breaks NOTES.md, but each could hurt a user.
+1. **Should a suggestion ever be worse than the default tips?** With a step it can be far worse, and it
+   goes on the sheet with no warning. `--sides 3 --rounding 20 --step 0.5 --tip 8@20 --tip 8@200 --sheet bit.svg`
+   suggests `--tip 7.5@356.25 --tip 7.5@183.75`, which leaves 16.68% uncut. With no `--tip`, the same
+   command gives `8@0` and `8@180`, which leave 6.98%. Typing the suggestion back in gets "No safe tips
+   were found that leave less uncut". With `--guide 10 --step 1 --tip 4@20 --tip 4@200`, it's 54.64%
+   against 6.98%. This bears on question 3 above, but here the program already has the better tips.
+   I never saw it without a step.
+2. **Should the Outside line's depth count the corners?** It's measured square to the hole's sides, which
+   the line doesn't say. `--sides 3 --hole 18 --tip 8.66@0` reports "up to 0.578 mm past the hole", but
+   the tip goes 1.155 mm past each corner. With `--hole 14`, it's 1.732 mm against 3.464, and the picture
+   shows the larger figure in red. Someone who checks the depth against a nearby wall could be misled.
+   The two measures agreed in the squares, the pentagon and the hexagon that I tried.
+
+### What I tried
+- Fine grids, since the last model stopped at 45 cells. A new model agreed on the cut, uncut and outside
+  cells of 80 sets of tips, on 333 to 1000 cells. For two of them it had to sample the turn more finely.
+- 255 ordinary commands on 199 to 400 cells. Each picture and sheet was well-formed, and each picture had
+  just the report's cells. In those that took under 4 seconds, each suggestion cut the same when it was
+  typed back in, and a sheet for the default tips changed nothing else.
+- A 1 mm hole in 496 guides of 25.4 to 10000 mm, with every number of sides. For the 299 that were
+  refused, I followed the advice to the digit. Each then ran, and ended with safe tips.
+- 592 setups in which I compared a suggestion with the default tips. And 24 suggestions from grids of
+  10 to 100 cells, none of which was worse than the default tips on 400.
+- 15 awkward runs, with up to 360 tips. The slowest was `--sides 64 --guide 10000 --hole 3 --cells 1000`,
+  at 50 seconds with others running, which README.md warns of.
+- A save cut short by a limit on file size, runs that were interrupted, and four runs saving to one file
+  at once. The file was always whole, and nothing was left beside it. Also odd file names, repeated
+  options, and saving to standard output.
+- Four animations at extreme sizes, and two sheets printed to PDF, in Chromium. Its default print shrank
+  the sheet for `--guide 60` by 2%, so README.md's advice to print at 100% and measure the bar matters.
