@@ -864,3 +864,68 @@ test "every tip that's printed or drawn is on the step, but hers are left as the
     }
   })
 }
+
+test "the default tips are suggested if the step spoils the search's, and go on the sheet"
+    with scenarios {
+  stdout = """
+    Guide:   3 sides of 20 mm
+    Rotor:   2 corners, 8.083 mm from its center
+    Fit:     touches every side and crosses none, within 0.000001 mm
+    Center:  wanders up to 2.762 mm from the middle
+    Hole:    3 sides of 20 mm
+
+    Your tips: --tip 8@20 --tip 8@200
+      Cut:     144.000 mm² (83.22%), 972 cells
+      Uncut:   29.037 mm² (16.78%), 196 cells
+      Total:   173.037 mm² (100.00%), 1168 cells
+      Outside: 17.630 mm², up to 1.532 mm past the hole
+
+    Suggested tips: --tip 8@0 --tip 8@180
+      Cut:     161.481 mm² (93.32%), 1090 cells
+      Uncut:   11.556 mm² (6.68%), 78 cells
+      Total:   173.037 mm² (100.00%), 1168 cells
+      Outside: nothing
+
+    Sheet for suggested tips: --tip 8@0 --tip 8@180
+      Opening: 3 sides of 20.0000 mm
+      Start:   7.5056,1.0000
+      Arc:     to -7.5056,1.0000 radius 15.0111 center 0.0000,-12.0000
+      Arc:     to -7.5056,-1.0000 radius 1.1547 center -6.9282,0.0000
+      Arc:     to 7.5056,-1.0000 radius 15.0111 center 0.0000,12.0000
+      Arc:     to 7.5056,1.0000 radius 1.1547 center 6.9282,0.0000
+
+    """
+  options = "--sides 3 --rounding 20 --cells 30 --step 0.5 --tip 8@20 --tip 8@200 --sheet bit.svg"
+  with_tool(() => {
+    expect drill(options) == CommandResult { stdout }
+    expect_picture_matches_report(options)
+  })
+}
+
+test "the default tips are suggested if they alone do better than hers" with scenarios {
+  stdout = """
+    Guide:   3 sides of 20 mm
+    Rotor:   2 corners, 8.083 mm from its center
+    Fit:     touches every side and crosses none, within 0.000001 mm
+    Center:  wanders up to 2.762 mm from the middle
+    Hole:    3 sides of 20 mm
+
+    Your tips: --tip 7.5@356.25 --tip 7.5@183.75
+      Cut:     146.074 mm² (84.42%), 986 cells
+      Uncut:   26.963 mm² (15.58%), 182 cells
+      Total:   173.037 mm² (100.00%), 1168 cells
+      Outside: nothing
+
+    Suggested tips: --tip 8@0 --tip 8@180
+      Cut:     161.481 mm² (93.32%), 1090 cells
+      Uncut:   11.556 mm² (6.68%), 78 cells
+      Total:   173.037 mm² (100.00%), 1168 cells
+      Outside: nothing
+
+    """
+  options = "--sides 3 --rounding 20 --cells 30 --step 0.5 --tip 7.5@356.25 --tip 7.5@183.75"
+  with_tool(() => {
+    expect drill(options) == CommandResult { stdout }
+    expect_picture_matches_report(options)
+  })
+}
