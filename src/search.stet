@@ -61,6 +61,10 @@ pub fn suggest(job: Job, given: Trial, step: TipStep = finest_step) -> Trial? {
   claim (result?.plate else given.plate).tally().uncut
     <= job.drill(resize(job, given.tips, step)).tally().uncut
 
+  // Nor than if she'd taken as many of the default tips.
+  claim (result?.plate else given.plate).tally().uncut
+    <= job.drill(job.corner_tips(step).first_items(given.tips.size)).tally().uncut
+
   // On a tie, the machinist keeps her own angles.
   resized = Trial(job, resize(job, given.tips, step))
   moved = Trial(job, resize(job, choose_tips(job, given.tips.size), step))
