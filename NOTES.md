@@ -25,6 +25,8 @@
 12. The distance of every default or suggested tip is a whole multiple of the step, wherever it's
     printed or drawn.
 13. The step never changes a tip that I gave, or what's reported of it.
+14. The suggestion, or my tips if there's none, never leaves more uncut than as many of the default
+    tips would.
 
 ## Other rules
 - A tip is the outer end of a straight cutting edge from the rotor's center. The rotor itself only
@@ -53,9 +55,9 @@
   Its tips clear the hole's sides by the play and 0.000001 mm more.
 - A default or suggested tip is rounded to the nearest multiple of the step that's safe, which is never
   above it. One that's shorter than a step becomes 0, and cuts nothing.
-- The search finds its angles without the step. Its tips, and mine made as long as is safe, are then
-  rounded and compared, and on a tie I keep my angles. If neither set meets rule 5 once it's rounded,
-  nothing is suggested.
+- The search finds its angles without the step. Three sets are then rounded and compared: mine made as
+  long as is safe, the search's, and the first of the default tips, up to as many as I gave. On a tie
+  the earlier set wins. If none meets rule 5 once it's rounded, nothing is suggested.
 - Tips on a sheet get no wider margin, so parts made to the table's very digits could carry one out by
   a few times 0.0001 mm. I ask for a slightly smaller hole when my shop's tolerance calls for it.
 - A turn takes 12 seconds. The animation loops after one turn, or two if the cutting takes more than

@@ -68,7 +68,8 @@ side by more than 0.000001 mm.
 - A suggestion has at least one tip, and no more than the ones that it replaces. Its cells are those
   that its tips cut.
 - The suggestion, or your own tips if there's none, leaves no more uncut than your angles would with
-  the safe lengths that the program finds for them.
+  the safe lengths that the program finds for them. Nor does it leave more than the default tips would,
+  on your step, taking them in order and no more of them than you gave.
 - If a cell outside the hole is removed, the "Outside" line never says "nothing". Its figures are only
   tested.
 - If the options are refused because they don't fit together, neither file is saved. The report isn't

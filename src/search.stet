@@ -65,16 +65,22 @@ pub fn suggest(job: Job, given: Trial, step: TipStep = finest_step) -> Trial? {
   claim (result?.plate else given.plate).tally().uncut
     <= job.drill(job.corner_tips(step).first_items(given.tips.size)).tally().uncut
 
-  // On a tie, the machinist keeps her own angles.
+  // On a tie, the machinist keeps her own angles, and the default tips come last.
   resized = Trial(job, resize(job, given.tips, step))
   moved = Trial(job, resize(job, choose_tips(job, given.tips.size), step))
-  best = if moved.plate.tally().uncut < resized.plate.tally().uncut { moved } else { resized }
+  standard = Trial(job, job.corner_tips(step).first_items(given.tips.size))
+  best = better_of(better_of(resized, moved), standard)
 
   tally = best.plate.tally()
   if tally.gouged > 0 { panic("a safe tip removed a cell outside the hole") }
 
   is_better = tally.uncut < given.plate.tally().uncut or given.cuts_outside(job)
   if is_better { best } else { none }
+}
+
+// Returns the one that leaves less uncut, or the first on a tie.
+fn better_of(take first: Trial, take second: Trial) -> Trial {
+  if second.plate.tally().uncut < first.plate.tally().uncut { second } else { first }
 }
 
 // Makes each tip as long as is safe, in whole steps.

@@ -109,12 +109,20 @@ test "no default or suggested tip leaves the hole, however the rotor rattles" (
   }
 }
 
-test "a step shortens the suggested tips, and leaves their angles" {
+test "a step shortens the search's tips and leaves their angles, until the default ones do better" {
   job = Job(Rotor(Polygon { sides: 3, side_length: 20.0 }, 20), 20.0, 20)
   timid = [90.0, 270.0].map(degrees => Tip { distance: 1.0, degrees })
-  (step, distance): (TipStep, F64) = each((0.001, 7.975), (0.05, 7.95), (1, 7.0))
-  expect suggested_tips(job, timid, step)
-    == [356.25, 183.75].map(degrees => Tip { distance, degrees })
+  (step, distance, angles): (TipStep, F64, [F64; 2]) =
+    each((0.001, 7.975, [356.25, 183.75]), (0.05, 7.95, [356.25, 183.75]), (1, 8.0, [0.0, 180.0]))
+  expect suggested_tips(job, timid, step) == angles.map(degrees => Tip { distance, degrees })
+}
+
+test "the default tips are suggested in order, and no more of them than she gave" {
+  job = Job(Rotor(Polygon { sides: 3, side_length: 20.0 }, 20), 20.0, 30)
+  count = each(1, 2)
+  tips = List.filled_by(count, index => Tip { distance: 8.0, degrees: 20.0 + F64(index) })
+  standard: List<Tip> = [Tip { distance: 8.0, degrees: 0.0 }, Tip { distance: 8.0, degrees: 180.0 }]
+  expect suggested_tips(job, tips, 0.5) is some(found) and found[..] == standard.first_items(count)
 }
 
 test "nothing is suggested if rounding takes away the gain" {
@@ -143,7 +151,14 @@ test "a step suggests what rounding by hand and drilling again would" (
   moved = choose_tips(job, spots.size).map(tip => model.rounded_down(tip, step))
   best = if job.drill(moved).tally().uncut < job.drill(own).tally().uncut { moved } else { own }
   is_better = job.drill(best).tally().uncut < given.plate.tally().uncut or given.cuts_outside(job)
-  expect suggest(job, given, step)?.tips == if is_better { some(best) } else { none }
+  var expected = if is_better { some(best) } else { none }
+
+  standard = job.corner_tips().first_items(spots.size).map(tip => model.rounded_down(tip, step))
+  if job.drill(standard).tally().uncut < job.drill(expected else given.tips).tally().uncut {
+    expected = standard
+  }
+
+  expect suggest(job, given, step)?.tips == expected
 
   for tip in job.corner_tips(step) + best {
     expect model.rattled_past_sides(job.rotor, job.hole, job.play, tip) < -0.00000099
