@@ -929,3 +929,79 @@ test "the default tips are suggested if they alone do better than hers" with sce
     expect_picture_matches_report(options)
   })
 }
+
+test "the depth counts how far a tip goes past a square's corner" with scenarios {
+  stdout = """
+    Guide:   4 sides of 20 mm
+    Rotor:   3 corners, 11.547 mm from its center
+    Fit:     touches every side and crosses none, within 0.000001 mm
+    Center:  wanders up to 1.631 mm from the middle
+    Hole:    4 sides of 14 mm
+
+    Your tips: --tip 11.547@0
+      Cut:     196.000 mm² (100.00%), 625 cells
+      Uncut:   0.000 mm² (0.00%), 0 cells
+      Total:   196.000 mm² (100.00%), 625 cells
+      Outside: 186.906 mm², up to 3.279 mm past the hole
+
+    Suggested tips: --tip 7.974@0
+      Cut:     174.675 mm² (89.12%), 557 cells
+      Uncut:   21.325 mm² (10.88%), 68 cells
+      Total:   196.000 mm² (100.00%), 625 cells
+      Outside: nothing
+
+    """
+  options = "--hole 14 --cells 25 --tip 11.547@0"
+  with_tool(() => {
+    expect drill(options) == CommandResult { stdout }
+    expect_picture_matches_report(options)
+  })
+}
+
+test "the play carries a tip twice as far past a triangle's corner" with scenarios {
+  stdout = """
+    Guide:   3 sides of 20 mm
+    Rotor:   2 corners, 8.660 mm from its center
+    Fit:     touches every side and crosses none, within 0.000001 mm
+    Play:    0.1 mm at each side
+    Center:  wanders up to 3.453 mm from the middle
+    Hole:    3 sides of 20 mm
+
+    Your tips: --tip 8.66@0
+      Cut:     172.667 mm² (100.00%), 518 cells
+      Uncut:   0.000 mm² (0.00%), 0 cells
+      Total:   172.667 mm² (100.00%), 518 cells
+      Outside: 0.000 mm², up to 0.200 mm past the hole
+
+    Suggested tips: --tip 8.458@0
+      Cut:     166.667 mm² (96.53%), 500 cells
+      Uncut:   6.000 mm² (3.47%), 18 cells
+      Total:   172.667 mm² (100.00%), 518 cells
+      Outside: nothing
+
+    """
+  options = "--sides 3 --cells 20 --play 0.1 --tip 8.66@0"
+  with_tool(() => {
+    expect drill(options) == CommandResult { stdout }
+    expect_picture_matches_report(options)
+  })
+}
+
+test "a tip goes twice as far past a smaller triangle's corners as past its sides" with scenarios {
+  with_tool(() => {
+    expect drill("--cells 20 --sides 3 --hole 18 --tip 8.66@0").stdout
+      .contains(", up to 1.155 mm past the hole\n")
+  })
+}
+
+// It passes the sides by 0.0000009 mm, which doesn't count as cutting outside.
+test "a tip that grazes the sides, but goes farther past a corner, is told so and kept"
+    with scenarios {
+  options = "--cells 10 --sides 3 --play 0.0000009 --tip 8.660254@0 --sheet bit.svg"
+  with_tool(() => {
+    stdout = drill(options).stdout
+    expect between(stdout, "Outside: ", "\n") == "0.000 mm², up to 0.001 mm past the hole"
+    expect stdout.contains("\nNo safe tips were found") and stdout.contains("\nSheet for your tips")
+    expect_picture_matches_report(options)
+  })
+}
