@@ -58,6 +58,55 @@ pub fn rattled_past_sides(rotor: Rotor, hole: Polygon, play: F64, tip: Tip) -> F
   farthest
 }
 
+// How far a point is from the nearest point of a polygon, which is 0 if it's inside.
+fn distance_from(corners: [Point], point: Point) -> F64 {
+  var nearest = F64.infinity(), is_inside = true
+  for index, start in corners {
+    side = corners[(index + 1) % corners.size] - start
+    share = ((point - start).dot(side) / side.length_squared()).clamp(0.0, 1.0)
+    nearest = min(nearest, (point - start - side.scale(share)).length())
+    if side.cross(point - start) < 0.0 { is_inside = false }
+  }
+
+  if is_inside { 0.0 } else { nearest }
+}
+
+// Closes in on the top of a hump that's between these two shares of a turn.
+fn peak(from: F64, to: F64, height: fn(F64) -> F64) -> F64 {
+  var low = from, high = to
+  for _ in 0..40 {
+    third = (high - low) / 3.0
+    if height(low + third) < height(high - third) { low += third } else { high -= third }
+  }
+
+  height(low)
+}
+
+// The farthest that a tip is seen from the hole in a turn, with the rotor in any corner of its
+// play. This looks at many moments, and then more closely around the worst of them.
+pub fn rattled_distance(rotor: Rotor, hole: Polygon, play: F64, tip: Tip) -> F64 {
+  half_side = pi / F64(hole.sides)
+  spokes = List.filled_by(hole.sides, side => unit(outward(hole.sides, side) + half_side))
+  corners = spokes.map(spoke => spoke.scale(hole.side_length / 2.0 / half_side.sin()))
+  shifts = spokes.map(spoke => spoke.scale(play / half_side.cos()))
+  turns = List.filled_by(1009, moment => F64(moment) / 1009.0)
+  seen = turns.map(share => distance_after(rotor, corners, shifts, tip, share))
+  var farthest = 0.0
+  for moment in List.filled_by(1009, moment => moment).sorted_by(moment => -seen[moment])[..8] {
+    (from, to) = (turns[moment] - 1.0 / 1009.0, turns[moment] + 1.0 / 1009.0)
+    closer = peak(from, to, share => distance_after(rotor, corners, shifts, tip, share))
+    farthest = max(farthest, max(seen[moment], closer))
+  }
+
+  farthest
+}
+
+fn distance_after(rotor: Rotor, corners: [Point], shifts: [Point], tip: Tip, turns: F64) -> F64 {
+  along = unit(heading_after(turns) + tip.degrees.to_radians())
+  at = center_after(rotor, turns) + along.scale(tip.distance)
+  shifts.map(shift => distance_from(corners, at + shift)).max() else panic("a hole has corners")
+}
+
 // Rounds a tip by hand: reads its printed distance, and takes off what's over a whole step.
 pub fn rounded_down(tip: Tip, step: TipStep) -> Tip {
   exact = Millimeters.read("{tip.distance}") else panic("{tip} isn't in whole micrometers")

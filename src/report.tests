@@ -1,8 +1,10 @@
 import math { tau }
 import vectors { vec2 }
 import ./geometry { Polygon, Sides, direction }
-import ./readback { Curve, extent, table_curves }
+import ./model
+import ./readback { Curve, between, decimal, extent, table_curves }
 import ./rotor { Rounding }
+import ./setups { Setup, Spots }
 
 fn outline_for(sides: Sides, side_length: F64, rounding: Rounding) -> Text {
   outline(Rotor(Polygon { sides, side_length }, rounding))
@@ -104,4 +106,30 @@ test "a rotor made from the table alone touches every side of the guide and cros
   for side, angle in angles {
     expect (center.dot(direction(angle)) + extents[side]).is_near(guide.inradius(), 0.001)
   }
+}
+
+fn expect_depth_is_true(job: Job, tips: [Tip]) {
+  line = between(outcome(job, "Tips", Trial(job, tips)), "Outside: ", "\n")
+  said = if line == "nothing" { 0.0 } else { decimal(between(line, "up to ", " mm past")) }
+  seen = tips.map(tip => model.rattled_distance(job.rotor, job.hole, job.play, tip)).max()
+    else panic("there are tips")
+
+  // It's rounded up to a micrometer.
+  expect said - 0.001 <= seen <= said + 0.000001
+}
+
+test "the depth is the farthest that any tip gets from the hole, as the rotor rattles" (
+  setup: Setup,
+  looseness: u8,
+  spots: Spots,
+) {
+  job = Setup { ..setup, sides: each(3, 4, setup.sides) }.loose_job(looseness)
+  expect_depth_is_true(job, spots.map(spot => spot.tip(job)))
+}
+
+// The corners matter most with few sides, and for a tip that's near a corner of the rotor.
+test "so it is for a tip that follows the guide into its corners" {
+  guide = Polygon { sides: each(3..=7), side_length: each(20.0, 10_000.0) }
+  job = Job(Rotor(guide, each(0, 30)), guide.side_length * each(1.0, 0.7), 10, each(0.0, 0.3))
+  expect_depth_is_true(job, [Tip { distance: job.rotor.extent(0.0), degrees: each(0.0, 3.0) }])
 }
