@@ -1,6 +1,10 @@
 # Notes
 
 ## Open questions about the spec
+- **What should the Outside line say of a tip that only grazes the sides, but goes farther past a corner?**
+  `--sides 3 --play 0.0000009 --tip 8.660254@0` passes the sides by under 0.000001 mm, so it doesn't cut
+  outside, but it gets 0.0000018 mm past a corner, so "nothing" would break rule 15. The line says
+  "0.000 mm², up to 0.001 mm". The tip isn't replaced for that, and may go on a sheet.
 - **Is it right that `--step` only rounds down?** The ticket asks for the nearest multiple. But a
   default or suggested tip is already as long as is safe, so any multiple above it breaks rule 4. In
   the usual square, `--step 0.05` gives 11.5, though 11.55 is nearer to 11.547.
@@ -27,6 +31,7 @@
 13. The step never changes a tip that I gave, or what's reported of it.
 14. The suggestion, or my tips if there's none, never leaves more uncut than as many of the default
     tips would.
+15. No tip ever gets more than 0.000001 mm farther from the hole than its Outside line says.
 
 ## Other rules
 - A tip is the outer end of a straight cutting edge from the rotor's center. The rotor itself only
@@ -44,9 +49,12 @@
   removes a cell there, such as the one on a triangle's apex. That's reported as up to 0.001 mm.
 - A tip is refused if it's farther out than twice the distance from the hole's center to a corner,
   rounded up to a millimeter.
-- Every tip counts as reaching farther toward each side of the hole by the play, and so does the depth
-  on the Outside line. The rotor, its fit, its path, the cells and the animation follow the exact guide,
-  so a tip can cut outside by an area of 0.000 mm².
+- Every tip counts as reaching farther toward each side of the hole by the play. The rotor, its fit, its
+  path, the cells and the animation follow the exact guide, so a tip can cut outside by an area of
+  0.000 mm².
+- The Outside line's depth is the farthest that any tip gets from the nearest point of the hole, at any
+  moment of the turn, wherever the play lets the rotor be. It's rounded up to 0.001 mm, after taking off
+  0.000001 mm. Whether a tip is safe, or cuts outside, is measured square to the hole's sides.
 - A hole is refused if the rotor's center would wander out of it, or the play could carry it out, since
   no tip could then be safe. The message gives the most play that would do, or if none would, the
   smallest hole.

@@ -31,6 +31,9 @@ The last allows 0.05 mm of clearance at each side of the guide, and saves a temp
 | `--step MM` | The finest step that you can measure, in whole micrometers from 0.001 to 1. Default and suggested tips are rounded down to a multiple of it. | 0.001 |
 | `--sheet FILE` | Saves a full-size template of the opening and the rotor, as SVG, and ends the report with their table. | none |
 
+The "Outside" line says how far any tip gets from the nearest point of the hole, with the play. Past a
+corner, that can be up to twice as far as it gets past a side.
+
 Each tip is the end of a straight cutting edge that starts at the rotor's center. Areas are counted
 in cells, so more cells give finer figures. Most runs take a second or two. A hole that's a tenth of
 its guide or less can take 10 seconds, and on 1000 cells that, or dozens of tips, can take a minute
@@ -113,6 +116,8 @@ If one of the first three failed, the program would stop. If the last fails, not
   That it draws each tip where it is, and keeps the cells in time with the rotor.
 - That the play is as far as rattling can carry a tip toward a side, against a model that shifts the
   rotor into each corner of its opening. And that it changes neither the path nor the cells.
+- That the "Outside" line's depth is the farthest that any tip gets from the hole, corners included,
+  against a model that measures to each side with the rotor in each corner of its opening.
 - That a rotor made from the printed table alone is closed, and touches every side of the exact guide
   and crosses none, within 0.001 mm. The tests read the table back, on guides of any size.
 - That the template shows that same rotor at full size, with nothing off the page or overlapping, and

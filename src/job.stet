@@ -11,6 +11,9 @@ import ./tip { Tip, TipStep, are_on_step, finest_step }
 // can rattle that far toward any side. Its poses and the cells that it cuts take no account of it.
 pub type Play = F64 where 0.0 <= it <= 10.0, "must be from 0 to 10 mm"
 
+// A depth is found to within this many millimeters, which is about the rounding in a pose.
+const negligible = 1e-12
+
 pub type Job {
   pub readonly rotor: Rotor,
   pub readonly poses: List<Pose>,
@@ -62,6 +65,39 @@ pub fn Job.overcut(self, tip: Tip) -> F64 { overcut_at(@rotor, @hole, tip.point(
 // play takes a tip just that much farther toward each of them.
 pub fn Job.worst_overcut(self, tip: Tip) -> F64 { @overcut(tip) + @play }
 
+// The farthest that the tip gets from the nearest point of the hole as the rotor rattles, which is
+// negative if it stays inside. Beside a side, that's its worst overcut. But it can be more in the
+// wedge beyond a corner, so this halves the turn until no span could hide a deeper moment there.
+pub fn Job.depth(self, tip: Tip) -> F64 {
+  // The shifts that the play allows fill a polygon of the hole's shape, so they come to the same as
+  // moving its sides in. The tip's path is alike at every corner, so one will do.
+  corner = @hole.grown(-@play).corners()[0]
+  (from, to) = (direction(@hole.side_angle(0)), direction(@hole.side_angle(1)))
+  past_sides = @worst_overcut(tip)
+  var deepest = past_sides, spans: List<(F64, F64)> = [(0.0, F64(motion.steps_per_turn))]
+  while spans.pop() is some((start, end)) {
+    ends = [start, end].map(moment => motion.pose_at(@rotor, moment).place(tip.point()) - corner)
+
+    // In this span the tip strays no farther than this from the straight line between its ends.
+    stray = @pace.bend(tip.distance) * (end - start) * (end - start) / 8.0
+    misses_wedge = ends.all(at => from.cross(at) < -stray) or ends.all(at => at.cross(to) < -stray)
+    if misses_wedge { continue }
+
+    depths = ends.map(at => {
+      if from.cross(at) >= 0.0 and at.cross(to) >= 0.0 { at.length() } else { past_sides }
+    })
+
+    seen = max(depths[0], depths[1])
+    deepest = max(deepest, seen)
+    if seen + stray > deepest + negligible {
+      middle = (start + end) / 2.0
+      spans.extend([(start, middle), (middle, end)])
+    }
+  }
+
+  deepest
+}
+
 // Whether the tip stays in the hole, with the tolerance to spare. Its whole edge then does, since
 // the hole is convex and the rotor's center stays in it.
 pub fn Job.is_safe(self, tip: Tip) -> Bool { @worst_overcut(tip) <= -motion.tolerance }
@@ -70,7 +106,7 @@ pub spec fn are_safe(job: Job, tips: [Tip]) -> Bool {
   every tip in tips { job.is_safe(tip) }
 }
 
-// Whether the tip leaves the hole by more than the tolerance. One that just grazes the hole's side
+// Whether the tip passes a side by more than the tolerance. One that just grazes the hole's side
 // isn't safe enough to suggest, and may still remove a cell outside: see `Trial.cuts_outside`.
 pub fn Job.cuts_outside(self, tip: Tip) -> Bool { @worst_overcut(tip) > motion.tolerance }
 

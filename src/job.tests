@@ -283,6 +283,19 @@ test "the worst overcut is the farthest that the tip gets as the rotor rattles" 
   expect -1e-9 <= job.worst_overcut(tip) - seen <= 0.001
 }
 
+test "the depth is exact, far within the report's rounding" (
+  sides: FewSides,
+  rounding: Rounding,
+  spot: Spot,
+  hundredths: u8,
+) {
+  (side_length, play) = (each(20.0, 10_000.0), F64(hundredths) / 120.0)
+  job = Job(Rotor(Polygon { sides, side_length }, rounding), side_length, 10, play)
+  tip = spot.tip(job)
+  expect max(job.depth(tip), 0.0)
+    .is_near(model.rattled_distance(job.rotor, job.hole, play, tip), 1e-8)
+}
+
 test "play changes neither the rotor's path nor the cells" (
   setup: Setup,
   looseness: u8,

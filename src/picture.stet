@@ -115,7 +115,8 @@ fn inset(x: Int, window: Window, background: Str, drawing: Str, caption: Str) ->
 fn legend(job: Job, trial: Trial) -> Text {
   plate = trial.plate
   tally = plate.tally()
-  outside = if trial.cuts_outside(job) { report.area(plate, tally.gouged) } else { "nothing" }
+  is_inside = report.damage(job, trial) is none
+  outside = if is_inside { "nothing" } else { report.area(plate, tally.gouged) }
   rows: List<(Str, Str, Text)> = [
     (material.cut_color, "Cut", report.amount(plate, tally.cut)),
     (material.leftover_color, "Left uncut", report.amount(plate, tally.uncut)),

@@ -54,15 +54,16 @@ pub fn amount(plate: Plate, cell_count: Int) -> Text {
 
 pub fn area(plate: Plate, cell_count: Int) -> Text { "{plate.area(cell_count).to_fixed(3)} mm²" }
 
-// Says what the tips cut outside the hole, if they cut anything there.
+// Says what the tips cut outside the hole and how far they get from it, if they leave it.
 pub fn damage(job: Job, trial: Trial) -> Text? {
   // "Nothing" is never said of tips that removed a cell there.
   claim if result is none {
     every cell in trial.plate.cells { cell is not :gouged(_) }
   }
 
-  if not trial.cuts_outside(job) { return none }
-  worst = trial.tips.map(tip => job.worst_overcut(tip)).max() else panic("it takes a tip to cut")
+  // A tip that only grazes the sides doesn't cut outside, but may still go farther past a corner.
+  worst = trial.tips.map(tip => job.depth(tip)).max() else panic("a trial has tips")
+  if not (trial.cuts_outside(job) or worst > motion.tolerance) { return none }
 
   // Rounding up keeps a slight overcut from reading as none.
   depth = max(((worst - motion.tolerance) * 1000.0).ceil(), 1.0) / 1000.0

@@ -21,7 +21,7 @@ pub fn Trial.new(job: Job, take tips: List<Tip>) -> Trial {
   Trial { tips, plate }
 }
 
-// Whether a tip leaves the hole by more than the tolerance, or by less but removes a cell there.
+// Whether a tip passes a side by more than the tolerance, or by less but removes a cell outside.
 pub fn Trial.cuts_outside(self, job: Job) -> Bool {
   job.any_cuts_outside(@tips) or @plate.tally().gouged > 0
 }
