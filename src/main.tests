@@ -1005,3 +1005,63 @@ test "a tip that grazes the sides, but goes farther past a corner, is told so an
     expect_picture_matches_report(options)
   })
 }
+
+table BluntBit | arguments: Str                                        | is_for_step: Bool {
+  suggested    | "--guide 1.5 --cells 25 --step 1 --tip 0.9@0"         | true
+  standard     | "--guide 1 --cells 10 --step 1"                       | true
+  hers         | "--guide 1 --cells 10 --step 1 --tip 0@0 --tip -0@90" | false
+  no_room      | "--rounding 100 --cells 10 --play 9.999"              | false
+  nor_if_finer | "--rounding 100 --cells 10 --play 9.999 --step 1"     | false
+  // No step gives a length to a tip at her angle, but a finer one lets the search move it.
+  moved        | "--sides 3 --hole 11.962 --cells 25 --step 1 --tip 5@90" | true
+}
+
+test "refuses a sheet for a bit that cuts nothing, and says if the step is why" with scenarios {
+  blunt = each(BluntBit.all)
+  hint = if blunt.is_for_step { ": try a finer --step" } else { "" }
+  stderr =
+    "squarehole: --sheet would have every tip at distance 0, so the bit would cut nothing{hint}\n"
+  with_tool(() => {
+    expect drill("{blunt.arguments} --sheet bit.svg") == CommandResult { exit_code: 2, stderr }
+    expect read_file("out.svg") is none and read_file("bit.svg") is none
+    expect drill(blunt.arguments).exit_code == 0
+  })
+}
+
+test "one tip with a length is enough for a sheet" with scenarios {
+  with_tool(() => {
+    expect drill("--cells 10 --tip 0@0 --tip 0.0001@90 --sheet bit.svg").stdout
+      .contains("Sheet for your tips: --tip 0@0 --tip 0.0001@90\n")
+  })
+}
+
+test "her tip gets a sheet, though the step would leave a default one no length" with scenarios {
+  stdout = """
+    Guide:   4 sides of 1.5 mm
+    Rotor:   3 corners, 0.866 mm from its center
+    Fit:     touches every side and crosses none, within 0.000001 mm
+    Center:  wanders up to 0.122 mm from the middle
+    Hole:    4 sides of 1.5 mm
+
+    Your tips: --tip 0.8@0
+      Cut:     1.890 mm² (84.00%), 525 cells
+      Uncut:   0.360 mm² (16.00%), 100 cells
+      Total:   2.250 mm² (100.00%), 625 cells
+      Outside: nothing
+
+    No safe tips were found that leave less uncut.
+
+    Sheet for your tips: --tip 0.8@0
+      Opening: 4 sides of 1.5000 mm
+      Start:   0.8660,0.0000
+      Arc:     to -0.4330,0.7500 radius 1.5000 center -0.4330,-0.7500
+      Arc:     to -0.4330,-0.7500 radius 1.5000 center 0.8660,0.0000
+      Arc:     to 0.8660,0.0000 radius 1.5000 center -0.4330,0.7500
+
+    """
+  options = "--guide 1.5 --cells 25 --step 1 --tip 0.8@0 --sheet bit.svg"
+  with_tool(() => {
+    expect drill(options) == CommandResult { stdout }
+    expect_picture_matches_report(options)
+  })
+}
