@@ -17,6 +17,13 @@ pub spec fn Bit.stays_inside(self, job: Job) -> Bool {
   every tip in @tips { not (job.overcut(tip) + job.play > 0.000001) }
 }
 
+// A tip at distance 0 has no edge, so a bit with only those would cut nothing.
+pub fn Bit.has_edge(self) -> Bool {
+  claim result == any tip in @tips { tip.distance > 0.0 }
+
+  @tips.any(tip => tip.distance > 0.0)
+}
+
 // `first` has the machinist's tips, or else the default ones. Hers stay unless they cut outside,
 // and the default ones give way to any suggestion.
 pub fn choose(job: Job, first: Trial, is_default: Bool, suggestion: Trial?) -> Bit {

@@ -73,6 +73,7 @@ pub fn damage(job: Job, trial: Trial) -> Text? {
 // The table that the bit is made from.
 pub fn sheet(job: Job, bit: Bit) -> Text {
   proved require bit.stays_inside(job)
+  proved require bit.has_edge()
 
   opening = job.opening()
   """

@@ -90,6 +90,7 @@ fn scale_bar(left: Point, zoom: F64) -> Text {
 // From the top, the page has the captions, the scale bar, and the two parts with their names.
 pub fn draw(job: Job, bit: Bit) -> Text {
   proved require bit.stays_inside(job)
+  proved require bit.has_edge()
 
   // The circle around the opening also holds the rotor, and a safe tip is on the rotor.
   radius = job.opening().circumradius()
