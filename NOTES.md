@@ -32,6 +32,7 @@
 14. The suggestion, or my tips if there's none, never leaves more uncut than as many of the default
     tips would.
 15. No tip ever gets more than 0.000001 mm farther from the hole than its Outside line says.
+16. No sheet has all its tips at distance 0.
 
 ## Other rules
 - A tip is the outer end of a straight cutting edge from the rotor's center. The rotor itself only
@@ -73,6 +74,8 @@
 - The picture and the sheet each replace any file of that name. The picture is saved first, and stays
   if the sheet then can't be.
 - A sheet is refused if it's the animation's file, by any spelling or link.
+- A sheet is refused if its tips would all be at distance 0, whoever's they are. The message names
+  `--step` too if they aren't mine, and the same command on the finest step would get a sheet.
 - A sheet has the tips that I gave, unless they cut outside, and then the suggested ones. If I gave none,
   it has the suggested ones if there are any, or else the default ones.
 - The table runs counterclockwise from the rotor's first corner, on the positive x axis, or from where

@@ -48,7 +48,8 @@ that you give are used as you typed them, and no angle or other length is rounde
 The sheet's table names the tips to make. They're yours unless they cut outside, and then the suggested
 ones. If you gave none, they're the suggested ones, or else the default ones. It then gives the side of
 the opening, with the play, and the rotor's outline as counterclockwise arcs, in millimeters. The
-rotor's center is 0,0, and its first corner is on the positive x axis.
+rotor's center is 0,0, and its first corner is on the positive x axis. If those tips would all be at
+distance 0, the bit would cut nothing, so the command is refused and neither file is saved.
 
 Print the template at 100%, not fitted to the paper, and measure its scale bar. Its page grows with the
 guide, and fits on A4 up to a square of about 60 mm.
@@ -67,6 +68,7 @@ side by more than 0.000001 mm.
 - Your own tips are drilled just as you gave them, whatever the step.
 - The sheet has your tips if they don't cut outside, and the suggested ones if they do. No tip on it
   passes the hole's side by more than 0.000001 mm, even with the play.
+- A sheet always has a tip whose distance is more than 0.
 - You always get a suggestion if your tips cut outside.
 - A suggestion has at least one tip, and no more than the ones that it replaces. Its cells are those
   that its tips cut.
@@ -86,8 +88,9 @@ Those proofs share three gaps, which are only tested:
 - **The way in and out.** Most of the proofs are about one part of the work. They don't show that each
   part gets the guide, hole, play and tips that it should, or that its answer is then printed and drawn
   rightly, under the right heading.
-- **A useful length.** A tip of length 0 is safe and on every step, so the proofs would allow it. They
-  don't show that a default or suggested tip is as long as it could be.
+- **A useful length.** A tip of length 0 is safe and on every step, so the proofs would allow it, unless
+  it left a sheet with no edge. They don't show that a default or suggested tip is as long as it could
+  be.
 
 **Checked on every run,** before anything is saved or printed:
 - The rotor touches every side and crosses none, within 0.000001 mm, all the way round. Three headings

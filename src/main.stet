@@ -2,7 +2,7 @@ import cli
 import file_details
 import io
 import system
-import ./bit
+import ./bit { Bit }
 import ./geometry { Polygon, Sides }
 import ./job { HoleTooSmall, Job, Play }
 import ./picture { Panel }
@@ -83,6 +83,14 @@ fn choose_tips(job: Job, given: [Tip], step: TipStep) -> List<Tip> {
   if given.is_empty() { job.corner_tips(step) } else { given }
 }
 
+// Whether the finest step would put an edge on the sheet, in place of a bit that has none. That
+// takes another search, which may find a length at other angles than this bit's.
+fn is_step_too_coarse(job: Job, options: Options, edgeless: Bit) -> Bool {
+  if edgeless.source == :given or options.step == finest_step { return false }
+  first = Trial(job, choose_tips(job, options.tips, finest_step))
+  bit.choose(job, first, options.tips.is_empty(), search.suggest(job, first)).has_edge()
+}
+
 // Whether both paths would be saved to one file, which needn't exist yet. A save follows a link
 // even if there's nothing at its end, but `is_within` doesn't.
 fn is_one_file(first: Path, second: Path) -> Bool {
@@ -126,6 +134,13 @@ fn run(options: Options) {
   given = Trial(job, tips)
   title = if options.tips.is_empty() { "Default tips" } else { "Your tips" }
   suggestion = search.suggest(job, given, options.step)
+  to_make = bit.choose(job, given, options.tips.is_empty(), suggestion)
+  if options.sheet is not none and not to_make.has_edge() {
+    problem = "--sheet would have every tip at distance 0, so the bit would cut nothing"
+    hint = if is_step_too_coarse(job, options, to_make) { ": try a finer --step" } else { "" }
+    fail Refusal { message: "{problem}{hint}" }
+  }
+
   var panels: List<Panel> = [Panel { title, trial: given }]
   if suggestion is some(trial) { panels.push(Panel { title: "Suggested tips", trial }) }
 
@@ -138,7 +153,6 @@ fn run(options: Options) {
   }
 
   if options.sheet is some(file) {
-    to_make = bit.choose(job, given, options.tips.is_empty(), suggestion)
     io.save(file.path(), template.draw(job, to_make))
     sections.push(report.sheet(job, to_make))
   }

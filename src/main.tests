@@ -9,6 +9,9 @@ fn with_tool(scene: fn()) { scenarios.run(main, autostart: false, scene) }
 
 fn drill(options: Str) -> CommandResult { run_command("out.svg {options}") }
 
+const no_edge =
+  "squarehole: --sheet would have every tip at distance 0, so the bit would cut nothing"
+
 test "reports the classic square drill" with scenarios {
   stdout = """
     Guide:   4 sides of 20 mm
@@ -602,8 +605,14 @@ test "a sheet changes nothing else, and its tips are drawn and stay in the hole"
     picture = read_file("out.svg") else panic("there's no picture")
     expect plain.exit_code == 0 and read_file("bit.svg") is none
 
-    stdout = drill("{options} --sheet bit.svg").stdout
+    sheeted = drill("{options} --sheet bit.svg")
     expect read_file("out.svg") == picture
+    if not given.is_empty() and spots.all(spot => spot.0 == 0) {
+      expect sheeted == CommandResult { exit_code: 2, stderr: "{no_edge}\n" }
+      return
+    }
+
+    stdout = sheeted.stdout
     printed = stdout.strip_prefix("{plain.stdout}\nSheet for ") else panic("the report has changed")
     drawn = read_file("bit.svg") else panic("there's no sheet")
     words = between(printed, "tips: ", "\n").words().filter(word => word != "--tip")
@@ -806,7 +815,7 @@ test "the finest step, however it's spelled, is the same as none" with scenarios
 }
 
 test "a step that's longer than any safe tip leaves the hole uncut" with scenarios {
-  options = "--guide 1 --cells 10 --step 1 --sheet bit.svg"
+  options = "--guide 1 --cells 10 --step 1"
   with_tool(() => {
     expect drill(options).stdout
       .contains("Default tips: --tip 0@0 --tip 0@120 --tip 0@240\n  Cut:     0.000 mm² (0.00%)")
@@ -839,7 +848,13 @@ test "every tip that's printed or drawn is on the step, but hers are left as the
   options = "--sides {sides} --rounding {rounding} --cells 10 --play {play} --sheet bit.svg{given}"
   with_tool(() => {
     plain = drill(options).stdout
-    stdout = drill("{options} --step {step}").stdout
+    stepped = drill("{options} --step {step}")
+    if not given.is_empty() and spots.all(spot => spot.0 == 0) {
+      expect stepped == CommandResult { exit_code: 2, stderr: "{no_edge}\n" }
+      return
+    }
+
+    stdout = stepped.stdout
     picture = read_file("out.svg") else panic("there's no picture")
     panels = picture.split_text("<g id=\"cells").list()
     for index, section in stdout.split_text("\n\n").list() {
@@ -1019,8 +1034,7 @@ table BluntBit | arguments: Str                                        | is_for_
 test "refuses a sheet for a bit that cuts nothing, and says if the step is why" with scenarios {
   blunt = each(BluntBit.all)
   hint = if blunt.is_for_step { ": try a finer --step" } else { "" }
-  stderr =
-    "squarehole: --sheet would have every tip at distance 0, so the bit would cut nothing{hint}\n"
+  stderr = "{no_edge}{hint}\n"
   with_tool(() => {
     expect drill("{blunt.arguments} --sheet bit.svg") == CommandResult { exit_code: 2, stderr }
     expect read_file("out.svg") is none and read_file("bit.svg") is none
