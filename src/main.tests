@@ -1079,3 +1079,53 @@ test "her tip gets a sheet, though the step would leave a default one no length"
     expect_picture_matches_report(options)
   })
 }
+
+test "a suggestion keeps the first tip at each angle, and hers stay as typed" with scenarios {
+  stdout = """
+    Guide:   4 sides of 20 mm
+    Rotor:   3 corners, 11.547 mm from its center
+    Fit:     touches every side and crosses none, within 0.000001 mm
+    Center:  wanders up to 1.631 mm from the middle
+    Hole:    4 sides of 20 mm
+
+    Your tips: --tip 5@0 --tip 9@120 --tip 8@360
+      Cut:     231.040 mm² (57.76%), 361 cells
+      Uncut:   168.960 mm² (42.24%), 264 cells
+      Total:   400.000 mm² (100.00%), 625 cells
+      Outside: nothing
+
+    Suggested tips: --tip 11.547@0 --tip 11.547@120
+      Cut:     397.440 mm² (99.36%), 621 cells
+      Uncut:   2.560 mm² (0.64%), 4 cells
+      Total:   400.000 mm² (100.00%), 625 cells
+      Outside: nothing
+
+    """
+  options = "--cells 25 --tip 5@0 --tip 9@120 --tip 8@360"
+  with_tool(() => {
+    expect drill(options) == CommandResult { stdout }
+    expect_picture_matches_report(options)
+  })
+}
+
+// The floats for 0.1 and -359.9 don't leave the same remainder from 360.
+test "tips that are whole turns apart are one in the report, the animation and the sheet"
+    with scenarios {
+  (first, second, distance) = each(
+    (0.0, 0.0, 11.547),
+    (360.0, -360.0, 11.547),
+    (-120.0, 240.0, 11.547),
+    (0.1, -359.9, 11.535),
+  )
+  tips: List<Tip> = [Tip { distance, degrees: first }]
+  with_tool(() => {
+    stdout = drill("--cells 25 --tip 13@{first} --tip 14@{second} --sheet bit.svg").stdout
+    expect stdout.contains("Your tips: --tip 13@{first} --tip 14@{second}\n")
+    expect stdout.contains("Suggested tips: --tip {tips[0]}\n")
+    expect stdout.contains("Sheet for suggested tips: --tip {tips[0]}\n")
+    picture = read_file("out.svg") else panic("there's no picture")
+    expect_edges_end_at(picture.split_text("<g id=\"cells").list()[2], "<path", tips + tips)
+    drawn = read_file("bit.svg") else panic("there's no sheet")
+    expect_edges_end_at(drawn, "<path class=\"edge\"", tips)
+  })
+}
