@@ -3,6 +3,7 @@ import ./model
 import ./motion
 import ./rotor { Rotor, Rounding }
 import ./setups { Setup, Spots }
+import ./tip { Millimeters }
 
 fn job_for(sides: Sides, rounding: Rounding, hole_side: F64) -> Job {
   Job(Rotor(Polygon { sides, side_length: 20.0 }, rounding), hole_side, 60)
@@ -163,4 +164,38 @@ test "a step suggests what rounding by hand and drilling again would" (
   for tip in job.corner_tips(step) + best {
     expect model.rattled_past_sides(job.rotor, job.hole, job.play, tip) < -0.00000099
   }
+}
+
+// An angle in exact thousandths of a degree, from 0 up to a whole turn.
+fn exact_angle(tip: Tip) -> Int {
+  exact = Millimeters.read("{tip.degrees}") else panic("{tip} has too many digits")
+  exact.units.floor_mod(360_000)
+}
+
+// One of two angles, as it is or a turn back.
+data Spelling { is_second: Bool, is_turned_back: Bool }
+type Spellings = List<Spelling> where 2 <= it.size <= 4
+
+test "no two suggested tips share an angle, however hers are spelled, and no cut is lost" (
+  sides: FewSides,
+  rounding: Rounding,
+  angles: (u32, u32),
+  spellings: Spellings,
+) {
+  job = Job(Rotor(Polygon { sides, side_length: 20.0 }, rounding), 20.0, 10)
+  tips = spellings.map(spelling => {
+    angle = Int(if spelling.is_second { angles.1 } else { angles.0 }) % 360_001
+    turn = if spelling.is_turned_back { 360_000 } else { 0 }
+    Tip { distance: job.hole.circumradius(), degrees: F64(angle - turn) / 1000.0 }
+  })
+
+  found = suggest(job, Trial(job, tips)) else panic("her tips cut outside")
+  expect Set.of(found.tips.map(tip => exact_angle(tip))).size == found.tips.size
+  all_resized = tips.map(tip => job.longest_safe_tip(tip.degrees))
+  expect found.plate.tally().uncut <= job.drill(all_resized).tally().uncut
+}
+
+test "nor do any two of the default tips" {
+  tips = job_for(each(3..=64), 0, 20.0).corner_tips()
+  expect Set.of(tips.map(tip => exact_angle(tip))).size == tips.size
 }
