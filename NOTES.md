@@ -33,6 +33,7 @@
     tips would.
 15. No tip ever gets more than 0.000001 mm farther from the hole than its Outside line says.
 16. No sheet has all its tips at distance 0.
+17. No two suggested tips share an angle.
 
 ## Other rules
 - A tip is the outer end of a straight cutting edge from the rotor's center. The rotor itself only
@@ -62,6 +63,8 @@
 - A small hole gets no view of its own, and may take a long wait.
 - A suggestion never has more tips than were given, and may have fewer if the rest would add nothing.
   Its tips clear the hole's sides by the play and 0.000001 mm more.
+- Where suggested tips would share an angle, only the first is kept, with its angle as I typed it. Angles
+  that differ by whole turns are the same. My own tips all stay.
 - A default or suggested tip is rounded to the nearest multiple of the step that's safe, which is never
   above it. One that's shorter than a step becomes 0, and cuts nothing.
 - The search finds its angles without the step. Three sets are then rounded and compared: mine made as

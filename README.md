@@ -72,9 +72,9 @@ side by more than 0.000001 mm.
 - You always get a suggestion if your tips cut outside.
 - A suggestion has at least one tip, and no more than the ones that it replaces. Its cells are those
   that its tips cut.
-- The suggestion, or your own tips if there's none, leaves no more uncut than your angles would with
-  the safe lengths that the program finds for them. Nor does it leave more than the default tips would,
-  on your step, taking them in order and no more of them than you gave.
+- The suggestion, or your own tips if there's none, leaves no more uncut than your angles would, each
+  taken once, with the safe lengths that the program finds for them. Nor does it leave more than the
+  default tips would, on your step, taking them in order and no more of them than you gave.
 - If a cell outside the hole is removed, the "Outside" line never says "nothing". Its figures are only
   tested.
 - If the options are refused because they don't fit together, neither file is saved. The report isn't
@@ -112,6 +112,7 @@ If one of the first three failed, the program would stop. If the last fails, not
 - That a tip cuts the same cells at 0, 360 and -360 degrees.
 - That a rounded tip is at the nearest safe multiple of the step, and is printed with no stray digits.
   And that the step changes nothing that's reported of your own tips, or of the rotor and the opening.
+- That no two suggested tips share an angle, and that dropping the repeats loses no cut.
 - That a suggestion cuts the same when you type it back in.
 - That the report and the picture show the cells that were counted. The tests count the cells in the
   saved picture, and compare them with the printed report, and with the plate where a tip grazes it.

@@ -21,7 +21,7 @@ test "her tips stay, though others would cut more" {
 
 test "her tips give way if any cuts outside, even if only the play lets it" {
   bit = bit_for(square_job(0, 0.05), on_corner(9.0) + on_corner(each(11.49, 13.0)), false)
-  expect bit == Bit { source: :suggested, tips: on_corner(11.489) + on_corner(11.489) }
+  expect bit == Bit { source: :suggested, tips: on_corner(11.489) }
 }
 
 test "a tip that only grazes the hole gives way just if it removes a cell outside" {

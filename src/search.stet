@@ -83,12 +83,28 @@ fn better_of(take first: Trial, take second: Trial) -> Trial {
   if second.plate.tally().uncut < first.plate.tally().uncut { second } else { first }
 }
 
-// Makes each tip as long as is safe, in whole steps.
+// Makes each tip as long as is safe, in whole steps. Those that share an angle would then be in one
+// place, so only the first of them is kept.
 fn resize(job: Job, tips: [Tip], step: TipStep) -> List<Tip> {
-  claim result.size == tips.size and are_safe(job, result) and are_on_step(result, step)
-  claim every index, tip in tips { identical(result[index].degrees, tip.degrees) }
+  claim min(1, tips.size) <= result.size <= tips.size
+  claim are_safe(job, result) and are_on_step(result, step)
+  claim every kept in result {
+    any tip in tips { identical(kept.degrees, tip.degrees) }
+  }
 
-  tips.map(tip => job.longest_safe_tip(tip.degrees, step))
+  claim every tip in tips {
+    any kept in result {
+      identical(kept.degrees, tip.degrees) or kept.shares_angle(tip)
+    }
+  }
+
+  var resized = List<Tip>()
+  for tip in tips {
+    if resized.any(kept => kept.shares_angle(tip)) { continue }
+    resized.push(job.longest_safe_tip(tip.degrees, step))
+  }
+
+  resized
 }
 
 // Chooses up to `count` tips. They go to the corners in turn, to share the load.

@@ -148,7 +148,10 @@ test "a step suggests what rounding by hand and drilling again would" (
 ) {
   job = Setup { ..setup, sides }.loose_job(looseness)
   given = Trial(job, spots.map(spot => spot.tip(job)))
-  own = given.tips.map(tip => model.rounded_down(job.longest_safe_tip(tip.degrees), step))
+
+  // A spot's angle goes once round in 128 units.
+  firsts = spots.group_by(spot => Int(spot.angle).floor_mod(128)).values().map(alike => alike[0])
+  own = firsts.map(spot => model.rounded_down(job.longest_safe_tip(spot.tip(job).degrees), step))
   moved = choose_tips(job, spots.size).map(tip => model.rounded_down(tip, step))
   best = if job.drill(moved).tally().uncut < job.drill(own).tally().uncut { moved } else { own }
   is_better = job.drill(best).tally().uncut < given.plate.tally().uncut or given.cuts_outside(job)

@@ -24,6 +24,10 @@ pub Tip is Shown, FromText {
 // In radians. Degrees that differ by a whole turn give the same angle, to the last bit.
 pub fn Tip.angle(self) -> F64 { @degrees.floor_mod(360.0).to_radians() }
 
+// Whether the angles differ by whole turns. Typed ones such as 0.1 and -359.9 don't leave the same
+// remainder as floats, but their difference rounds to exactly 360.
+pub fn Tip.shares_angle(self, other: Tip) -> Bool { (@degrees - other.degrees) % 360.0 == 0.0 }
+
 // The tip's position in the rotor's own coordinates. At distance 0, its angle makes no difference.
 pub fn Tip.point(self) -> Point {
   if @distance == 0.0 { vec2(0.0, 0.0) } else { direction(@angle()).scale(@distance) }
@@ -68,6 +72,16 @@ test "a tip reads back as it's printed" (micrometers: u32, millidegrees: u32) {
 test "so does any tip that can be typed" (distance: F64, degrees: F64) {
   tip = Tip { distance: distance.abs(), degrees: each(degrees % 360.0, 1.0 / degrees % 360.0) }
   if tip.distance.is_finite() and tip.degrees.is_finite() { expect Tip.read("{tip}") == tip }
+}
+
+test "angles are shared just if they're typed whole turns apart" (drawn: u64, places: u8) {
+  scale = 10.pow(Int(places) % 13)
+  units = Int(drawn % u64(360 * scale))
+  at = Tip { distance: 1.0, degrees: F64(units) / F64(scale) }
+  for off in -1..=1 {
+    other = Tip { distance: 2.0, degrees: F64(units + off - each(0, 360) * scale) / F64(scale) }
+    expect at.shares_angle(other) == (off == 0) and other.shares_angle(at) == (off == 0)
+  }
 }
 
 test "a malformed tip is refused" {
