@@ -1129,3 +1129,20 @@ test "tips that are whole turns apart are one in the report, the animation and t
     expect_edges_end_at(drawn, "<path class=\"edge\"", tips)
   })
 }
+
+table BothWrong | guide: Str                 | refused: Str            | advised: Str {
+  triangle      | "--sides 3 --guide 3"      | "--hole 1.5 --play 0.5" | "--hole 3 --play 0.348"
+  square        | "--guide 10"               | "--hole 1 --play 5"     | "--hole 10 --play 4.226"
+  // The smallest hole is 4.3094 mm, which is only too large once it's rounded up.
+  barely        | "--sides 3 --guide 4.3095" | "--hole 1.5 --play 0.5" | "--hole 4.3095 --play 0.5"
+}
+
+test "says that both must change, if no hole would do with this play" with scenarios {
+  wrong = each(BothWrong.all)
+  stderr = "squarehole: --hole and --play must both change, or the rotor's center would wander out of the hole: try {wrong.advised}\n"
+  with_tool(() => {
+    expect drill("--cells 20 {wrong.guide} {wrong.refused}")
+      == CommandResult { exit_code: 2, stderr }
+    expect drill("--cells 20 {wrong.guide} {wrong.advised}").exit_code == 0
+  })
+}
