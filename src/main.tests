@@ -1146,3 +1146,55 @@ test "says that both must change, if no hole would do with this play" with scena
     expect drill("--cells 20 {wrong.guide} {wrong.advised}").exit_code == 0
   })
 }
+
+// Types in what a refusal of this hole and play advises, if they're refused.
+fn expect_advice_is_accepted(guide: Str, hole: F64, play: F64) {
+  refused = drill("{guide} --hole {hole} --play {play}")
+  if refused.exit_code == 0 { return }
+
+  message = refused.stderr
+  advised = if message.contains("--play must be at most ") {
+    "--hole {hole} --play {between(message, "at most ", " mm")}"
+  } else if message.contains("--hole must be at least ") {
+    "--hole {between(message, "at least ", " mm")} --play {play}"
+  } else {
+    "{between(message, ": try ", "\n")}"
+  }
+
+  expect drill("{guide} {advised}") is CommandResult { exit_code: 0, .. }
+}
+
+test "the hole or play that any refusal advises is accepted" (
+  sides: FewSides,
+  rounding: Rounding,
+  size: u16,
+  shrink: u8,
+  looseness: u8,
+) with scenarios {
+  // A large guide needs a larger hole, a small one less play, and one in between may need both.
+  side_length = each(1.0, 8.0, 600.0) + F64(size) / 7001.0
+  hole = side_length.pow(F64(shrink) / 255.0)
+  guide = "--cells 10 --sides {sides} --rounding {rounding} --guide {side_length}"
+  with_tool(() => expect_advice_is_accepted(guide, hole, 10.0 - F64(looseness) / 25.5))
+}
+
+// Chance seldom puts a limit on a whole micrometer, where the last bit decides, so this aims at
+// one.
+test "so it is when the limit is within rounding of a whole micrometer" (
+  sides: FewSides,
+  rounding: Rounding,
+  micrometers: u8,
+) with scenarios {
+  rotor = Rotor(Polygon { sides, side_length: 20.0 }, rounding)
+  (whole_hole, whole_play) = (F64(12_000 + Int(micrometers)) / 1000.0, F64(micrometers) / 1000.0)
+  guide = "--cells 10 --sides {sides} --rounding {rounding}"
+  with_tool(() => {
+    _ = Job(rotor, 1e-9, 10, 1.0 + whole_play) catch e {
+      expect_advice_is_accepted(guide, e.shortest_side, 10.0)
+    }
+
+    _ = Job(rotor, whole_hole, 10, 10.0) catch e {
+      expect_advice_is_accepted(guide, 1.0, e.most_play)
+    }
+  })
+}
