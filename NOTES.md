@@ -5,6 +5,9 @@
   `--sides 3 --play 0.0000009 --tip 8.660254@0` passes the sides by under 0.000001 mm, so it doesn't cut
   outside, but it gets 0.0000018 mm past a corner, so "nothing" would break rule 15. The line says
   "0.000 mm², up to 0.001 mm". The tip isn't replaced for that, and may go on a sheet.
+- **Should a refusal's advice leave room for a tip?** It gives the very limit, where the longest safe tip
+  can be under 0.001 mm. So `--rounding 100 --play 10 --sheet bit.svg` advises `--play 9.999`. That play is
+  accepted, as rule 18 asks, but the sheet is then refused under rule 16.
 - **Is it right that `--step` only rounds down?** The ticket asks for the nearest multiple. But a
   default or suggested tip is already as long as is safe, so any multiple above it breaks rule 4. In
   the usual square, `--step 0.05` gives 11.5, though 11.55 is nearer to 11.547.
@@ -34,6 +37,7 @@
 15. No tip ever gets more than 0.000001 mm farther from the hole than its Outside line says.
 16. No sheet has all its tips at distance 0.
 17. No two suggested tips share an angle.
+18. A hole or play that a refusal advises is accepted when I type it in.
 
 ## Other rules
 - A tip is the outer end of a straight cutting edge from the rotor's center. The rotor itself only
@@ -59,7 +63,8 @@
   0.000001 mm. Whether a tip is safe, or cuts outside, is measured square to the hole's sides.
 - A hole is refused if the rotor's center would wander out of it, or the play could carry it out, since
   no tip could then be safe. The message gives the most play that would do, or if none would, the
-  smallest hole.
+  smallest hole, in whole micrometers. If that hole would be larger than the guide, it says that both
+  must change, and gives the guide's length and the most play for it, as options to paste.
 - A small hole gets no view of its own, and may take a long wait.
 - A suggestion never has more tips than were given, and may have fewer if the rest would add nothing.
   Its tips clear the hole's sides by the play and 0.000001 mm more.

@@ -98,8 +98,10 @@ Those proofs share three gaps, which are only tested:
 - The plate is large enough for every cut, so that none is lost off its border.
 - A suggestion removes no cell outside the hole.
 - A suggestion leaves fewer cells uncut than your tips do, unless yours cut outside the hole.
+- A hole or play that a refusal advises passes the very test that refused yours.
 
-If one of the first three failed, the program would stop. If the last fails, nothing is suggested.
+If one of the first three failed, the program would stop. If the fourth fails, nothing is suggested. If
+the last fails, the advice moves by a micrometer and is tried again.
 
 **Only tested:**
 - The geometry that those proofs and checks rely on, and that the checks don't stop a valid run.
@@ -109,6 +111,7 @@ If one of the first three failed, the program would stop. If the last fails, not
 - The bound on how far an edge strays within a quarter of a degree. It's worked out from the rotor's
   arcs, and tested on guides with every number of sides.
 - Which cells are in the hole, including the one on a triangle's apex, and which holes are refused.
+- That a refusal's advice is within the options' limits, and is accepted when you type it in.
 - That a tip cuts the same cells at 0, 360 and -360 degrees.
 - That a rounded tip is at the nearest safe multiple of the step, and is printed with no stray digits.
   And that the step changes nothing that's reported of your own tips, or of the rotor and the opening.

@@ -33,21 +33,36 @@ pub data HoleTooSmall { shortest_side: F64, most_play: F64 }
 
 // `hole_side` is the length of a side of the hole, which has the guide's shape and center.
 pub fn Job.new(take rotor: Rotor, hole_side: F64, resolution: Resolution, play: Play = 0.0) -> Job {
+  claim succeeds == holds_center(rotor, hole_side, play)
   claim if succeeds { identical(result.play, play) }
 
   poses = motion.solve_turn(rotor)
   hole = Polygon { sides: rotor.guide.sides, side_length: hole_side }
-  overcut = overcut_at(rotor, hole, vec2(0.0, 0.0))
-  if not (overcut + play <= -motion.tolerance) {
+  if not holds_center(rotor, hole_side, play) {
+    overcut = center_overcut(rotor, hole_side)
     needed_inradius = hole.inradius() + overcut + play + motion.tolerance
     fail HoleTooSmall {
       shortest_side: hole_side * needed_inradius / hole.inradius(),
-      most_play: -overcut - motion.tolerance,
+      most_play: most_play(rotor, hole_side),
     }
   }
 
   pace = Pace(rotor)
   Job { rotor, poses, pace, hole, resolution, play }
+}
+
+// Whether the rotor's center stays in a hole of this size as it rattles.
+pub fn holds_center(rotor: Rotor, hole_side: F64, play: F64) -> Bool {
+  center_overcut(rotor, hole_side) + play <= -motion.tolerance
+}
+
+// The play that takes the center right up to that limit, which is negative if it's past it anyway.
+pub fn most_play(rotor: Rotor, hole_side: F64) -> F64 {
+  -center_overcut(rotor, hole_side) - motion.tolerance
+}
+
+fn center_overcut(rotor: Rotor, hole_side: F64) -> F64 {
+  overcut_at(rotor, Polygon { ..rotor.guide, side_length: hole_side }, vec2(0.0, 0.0))
 }
 
 // The opening to make, which is the guide with the play.

@@ -1147,6 +1147,15 @@ test "says that both must change, if no hole would do with this play" with scena
   })
 }
 
+test "a limit that's refused by its last bit isn't advised" with scenarios {
+  options = "--cells 10 --sides 3 --play 0.011105998930269452"
+  with_tool(() => {
+    expect drill("{options} --hole 1").stderr.contains("at least 12.001 mm")
+    expect drill("{options} --hole 12").exit_code == 2
+    expect drill("{options} --hole 12.001").exit_code == 0
+  })
+}
+
 // Types in what a refusal of this hole and play advises, if they're refused.
 fn expect_advice_is_accepted(guide: Str, hole: F64, play: F64) {
   refused = drill("{guide} --hole {hole} --play {play}")
