@@ -8,11 +8,6 @@
 - **Should a refusal's advice leave room for a tip?** It gives the very limit, where the longest safe tip
   can be under 0.001 mm. So `--rounding 100 --play 10 --sheet bit.svg` advises `--play 9.999`. That play is
   accepted, as rule 18 asks, but the sheet is then refused under rule 16.
-- **Is it right that `--step` only rounds down?** The ticket asks for the nearest multiple. But a
-  default or suggested tip is already as long as is safe, so any multiple above it breaks rule 4. In
-  the usual square, `--step 0.05` gives 11.5, though 11.55 is nearer to 11.547.
-- **Should the search look for the angles that suit the step?** It doesn't, since the ticket only asks
-  to round the tips. With a coarse step, other angles might leave less uncut.
 
 ## Rules that must always hold
 1. The rotor touches every side of the guide and crosses none, within 0.000001 mm, all the way round.
@@ -67,7 +62,8 @@
   must change, and gives the guide's length and the most play for it, as options to paste.
 - A small hole gets no view of its own, and may take a long wait.
 - A suggestion never has more tips than were given, and may have fewer if the rest would add nothing.
-  Its tips clear the hole's sides by the play and 0.000001 mm more.
+- Default and suggested tips clear the hole's sides by the play and 0.000001 mm more, even where that
+  costs a whole step.
 - Where suggested tips would share an angle, only the first is kept, with its angle as I typed it. Angles
   that differ by whole turns are the same. My own tips all stay.
 - A default or suggested tip is rounded to the nearest multiple of the step that's safe, which is never

@@ -45,6 +45,10 @@ If your calipers read to 0.05 mm, add `--step 0.05`, and the usual square's tips
 than one step becomes 0. The report, the animation and the sheet are those of the rounded tips. Tips
 that you give are used as you typed them, and no angle or other length is rounded to the step.
 
+The search doesn't look for angles that suit the step, so with a coarse one, other angles can do much
+better than it does. In the usual square, `--step 1` leaves 10.97% uncut, while
+`--tip 11@4.5 --tip 11@115.5 --tip 11@240` leaves 6.82%.
+
 The sheet's table names the tips to make. They're yours unless they cut outside, and then the suggested
 ones. If you gave none, they're the suggested ones, or else the default ones. It then gives the side of
 the opening, with the play, and the rotor's outline as counterclockwise arcs, in millimeters. The

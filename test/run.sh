@@ -41,6 +41,12 @@ tail -n 1 bit.svg | grep -qx '</svg>'
 drill --sides 64 --guide 10000 --cells 1000 --step 0.7
 grep -q 'Default tips: --tip 101802.4@0 ' report
 
+# The README's example of angles that suit a coarse step.
+drill --step 1
+grep -q 'Uncut: .*(10.97%)' report
+drill --step 1 --tip 11@4.5 --tip 11@115.5 --tip 11@240
+grep -q 'Uncut: .*(6.82%)' report
+
 # Checks that these two names are refused as one file.
 refuse() {
   status=0
