@@ -1198,7 +1198,7 @@ test "so it is when the limit is within rounding of a whole micrometer" (
   (whole_hole, whole_play) = (F64(12_000 + Int(micrometers)) / 1000.0, F64(micrometers) / 1000.0)
   guide = "--cells 10 --sides {sides} --rounding {rounding}"
   with_tool(() => {
-    _ = Job(rotor, 1e-9, 10, 1.0 + whole_play) catch e {
+    _ = Job(rotor, 1e-9, 10, 1.5 + whole_play) catch e {
       expect_advice_is_accepted(guide, e.shortest_side, 10.0)
     }
 
