@@ -34,6 +34,7 @@ The last allows 0.05 mm of clearance at each side of the guide, and saves a temp
 The "Outside" line says how far any tip gets from the nearest point of the hole, with the play. Past a
 corner, that can be up to twice as far as it gets past a side.
 
+The hole has the guide's shape and center. The rotor's sides are arcs, and it only steers and cuts nothing.
 Each tip is the end of a straight cutting edge that starts at the rotor's center. Areas are counted
 in cells, so more cells give finer figures. Most runs take a second or two. A hole that's a tenth of
 its guide or less can take 10 seconds, and on 1000 cells that, or dozens of tips, can take a minute
@@ -56,7 +57,8 @@ rotor's center is 0,0, and its first corner is on the positive x axis. If those 
 distance 0, the bit would cut nothing, so the command is refused and neither file is saved.
 
 Print the template at 100%, not fitted to the paper, and measure its scale bar. Its page grows with the
-guide, and fits on A4 up to a square of about 60 mm.
+guide, and fits on A4 up to a square of about 60 mm. Parts made to the table's very digits could carry a
+tip out by a few times 0.0001 mm, so ask for a slightly smaller hole if your shop's tolerance calls for it.
 
 ## What's certain
 **Proved,** for any run that finishes. A tip is *safe* here if it clears the hole's sides by the play and
