@@ -211,6 +211,7 @@ table Mistake | arguments: Str                              | message: Str {
   large_hole  | "--hole 21"                                 | "--hole can't be larger than --guide"
   small_hole  | "--hole 2"                                  | "--hole must be at least 3.095 mm, or the rotor's center would wander out of it"
   far_tip     | "--tip 40@0"                                | "--tip 40@0 is far outside the hole: the limit is 29 mm"
+  barely_far  | "--tip 29.001@0"                            | "--tip 29.001@0 is far outside the hole: the limit is 29 mm"
   bad_tip     | "--tip 5"                                   | "--tip must be MM@DEGREES, as in 11.5@120, with an angle from -360 to 360 (see --help)"
   few_sides   | "--sides 2"                                 | "--sides must be 3 to 64 (see --help)"
   no_guide    | "--guide 0"                                 | "--guide: must be from 1 to 10000 mm (see --help)"
@@ -414,6 +415,13 @@ test "prints no report if either file can't be saved" with scenarios {
   with_tool(() => {
     stderr = "squarehole: \"missing/file.svg\": no such file or folder\n"
     expect run_command("{files} --cells 10") == CommandResult { exit_code: 1, stderr }
+  })
+}
+
+test "the animation stays if the sheet then can't be saved" with scenarios {
+  with_tool(() => {
+    expect drill("--cells 10 --sheet missing/bit.svg").exit_code == 1
+    expect read_file("out.svg") is some(picture) and picture.ends_with("</svg>\n")
   })
 }
 
@@ -815,10 +823,25 @@ test "the finest step, however it's spelled, is the same as none" with scenarios
 }
 
 test "a step that's longer than any safe tip leaves the hole uncut" with scenarios {
+  stdout = """
+    Guide:   4 sides of 1 mm
+    Rotor:   3 corners, 0.577 mm from its center
+    Fit:     touches every side and crosses none, within 0.000001 mm
+    Center:  wanders up to 0.082 mm from the middle
+    Hole:    4 sides of 1 mm
+
+    Default tips: --tip 0@0 --tip 0@120 --tip 0@240
+      Cut:     0.000 mm² (0.00%), 0 cells
+      Uncut:   1.000 mm² (100.00%), 100 cells
+      Total:   1.000 mm² (100.00%), 100 cells
+      Outside: nothing
+
+    No safe tips were found that leave less uncut.
+
+    """
   options = "--guide 1 --cells 10 --step 1"
   with_tool(() => {
-    expect drill(options).stdout
-      .contains("Default tips: --tip 0@0 --tip 0@120 --tip 0@240\n  Cut:     0.000 mm² (0.00%)")
+    expect drill(options) == CommandResult { stdout }
     expect_picture_matches_report(options)
   })
 }
@@ -1012,9 +1035,32 @@ test "a tip goes twice as far past a smaller triangle's corners as past its side
 // It passes the sides by 0.0000009 mm, which doesn't count as cutting outside.
 test "a tip that grazes the sides, but goes farther past a corner, is told so and kept"
     with scenarios {
+  stdout = """
+    Guide:   3 sides of 20 mm
+    Rotor:   2 corners, 8.660 mm from its center
+    Fit:     touches every side and crosses none, within 0.000001 mm
+    Play:    0.0000009 mm at each side
+    Center:  wanders up to 3.453 mm from the middle
+    Hole:    3 sides of 20 mm
+
+    Your tips: --tip 8.660254@0
+      Cut:     170.667 mm² (100.00%), 128 cells
+      Uncut:   0.000 mm² (0.00%), 0 cells
+      Total:   170.667 mm² (100.00%), 128 cells
+      Outside: 0.000 mm², up to 0.001 mm past the hole
+
+    No safe tips were found that leave less uncut.
+
+    Sheet for your tips: --tip 8.660254@0
+      Opening: 3 sides of 20.0000 mm
+      Start:   8.6603,0.0000
+      Arc:     to -8.6603,0.0000 radius 17.3205 center 0.0000,-15.0000
+      Arc:     to 8.6603,0.0000 radius 17.3205 center 0.0000,15.0000
+
+    """
   options = "--cells 10 --sides 3 --play 0.0000009 --tip 8.660254@0 --sheet bit.svg"
   with_tool(() => {
-    stdout = drill(options).stdout
+    expect drill(options) == CommandResult { stdout }
     expect between(stdout, "Outside: ", "\n") == "0.000 mm², up to 0.001 mm past the hole"
     expect stdout.contains("\nNo safe tips were found") and stdout.contains("\nSheet for your tips")
     expect_picture_matches_report(options)
@@ -1205,5 +1251,32 @@ test "so it is when the limit is within rounding of a whole micrometer" (
     _ = Job(rotor, whole_hole, 10, 10.0) catch e {
       expect_advice_is_accepted(guide, 1.0, e.most_play)
     }
+  })
+}
+
+// Placing each tip once, with no second look at the earlier ones, would leave 160 cells.
+test "the search moves each of three tips again once the others are placed" with scenarios {
+  stdout = """
+    Guide:   4 sides of 20 mm
+    Rotor:   3 corners, 11.547 mm from its center
+    Fit:     touches every side and crosses none, within 0.000001 mm
+    Center:  wanders up to 1.631 mm from the middle
+    Hole:    4 sides of 6 mm
+
+    Default tips: --tip 2.533@0 --tip 2.533@120 --tip 2.533@240
+      Cut:     22.222 mm² (61.73%), 800 cells
+      Uncut:   13.778 mm² (38.27%), 496 cells
+      Total:   36.000 mm² (100.00%), 1296 cells
+      Outside: nothing
+
+    Suggested tips: --tip 2.533@0 --tip 1.515@77.5 --tip 1.727@265
+      Cut:     32.444 mm² (90.12%), 1168 cells
+      Uncut:   3.556 mm² (9.88%), 128 cells
+      Total:   36.000 mm² (100.00%), 1296 cells
+      Outside: nothing
+
+    """
+  with_tool(() => {
+    expect drill("--hole 6 --cells 36") == CommandResult { stdout }
   })
 }
