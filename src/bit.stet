@@ -5,7 +5,7 @@ import ./tip { Tip }
 
 pub table Source | word: Str {
   given          | "your"
-  standard       | "default"
+  default        | "default"
   suggested      | "suggested"
 }
 
@@ -36,12 +36,12 @@ pub fn choose(job: Job, first: Trial, is_default: Bool, suggestion: Trial?) -> B
   } else if suggestion is some(found) {
     result.source == :suggested and identical(result.tips, found.tips)
   } else {
-    is_default and result.source == :standard and identical(result.tips, first.tips)
+    is_default and result.source == :default and identical(result.tips, first.tips)
   }
 
   if suggestion is some(found) and (is_default or first.cuts_outside(job)) {
     return Bit { source: :suggested, tips: found.tips }
   }
 
-  Bit { source: if is_default { :standard } else { :given }, tips: first.tips }
+  Bit { source: if is_default { :default } else { :given }, tips: first.tips }
 }

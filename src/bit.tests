@@ -33,11 +33,11 @@ test "a tip that only grazes the hole gives way just if it removes a cell outsid
 
 test "the default tips stay unless some are suggested" {
   sharp = square_job(0, 0.0)
-  tips = sharp.corner_tips()
-  expect bit_for(sharp, tips, true) == Bit { source: :standard, tips }
+  tips = sharp.default_tips()
+  expect bit_for(sharp, tips, true) == Bit { source: :default, tips }
 
   rounded = square_job(30, 0.0)
-  found = search.suggest(rounded, Trial(rounded, rounded.corner_tips())) else panic("none are")
-  expect bit_for(rounded, rounded.corner_tips(), true)
+  found = search.suggest(rounded, Trial(rounded, rounded.default_tips())) else panic("none are")
+  expect bit_for(rounded, rounded.default_tips(), true)
     == Bit { source: :suggested, tips: found.tips }
 }

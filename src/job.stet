@@ -159,8 +159,8 @@ pub fn Job.tip_near_corner(self, corner: Int, offset: F64, step: TipStep = fines
   @longest_safe_tip(degrees.floor_mod(360.0).round_to(3), step)
 }
 
-// The usual bit, with a tip toward each of the rotor's corners.
-pub fn Job.corner_tips(self, step: TipStep = finest_step) -> List<Tip> {
+// The tips that are used if none are given, with one toward each of the rotor's corners.
+pub fn Job.default_tips(self, step: TipStep = finest_step) -> List<Tip> {
   claim are_safe(self, result) and are_on_step(result, step)
   claim every tip in result { @overcut(tip) + @play <= -0.000001 }
   claim result.size == @rotor.guide.sides - 1

@@ -336,7 +336,7 @@ test "the longest safe tip stays inside, and a micrometer more wouldn't" (
 test "a step rounds a tip down, even where the multiple above is nearer" {
   (step, distance): (TipStep, F64) =
     each((0.001, 11.547), (0.003, 11.547), (0.05, 11.5), (0.1, 11.5), (0.3, 11.4), (1, 11.0))
-  expect job_for(4, 0, 10).corner_tips(step)
+  expect job_for(4, 0, 10).default_tips(step)
     == [0.0, 120.0, 240.0].map(degrees => Tip { distance, degrees })
 }
 
@@ -366,7 +366,7 @@ test "a tip that grazes the hole is neither safe nor outside" {
 test "a hole has to hold the center's path" {
   rotor = Rotor(Polygon { sides: 4, side_length: 20.0 }, 0)
   expect Job(rotor, 3.094, 10) fails HoleTooSmall { .. }
-  expect Job(rotor, 3.095, 10).corner_tips().size == 3
+  expect Job(rotor, 3.095, 10).default_tips().size == 3
 
   lens = Rotor(Polygon { sides: 3, side_length: 20.0 }, 0)
   expect Job(lens, 20.0 - 242.0 / 30.0, 12) fails HoleTooSmall { .. }

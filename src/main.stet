@@ -104,7 +104,7 @@ fn choose_tips(job: Job, given: [Tip], step: TipStep) -> List<Tip> {
     fail Refusal { message: "--tip {tip} is far outside the hole: the limit is {longest} mm" }
   }
 
-  if given.is_empty() { job.corner_tips(step) } else { given }
+  if given.is_empty() { job.default_tips(step) } else { given }
 }
 
 // Whether the finest step would put an edge on the sheet, in place of a bit that has none. That
@@ -155,17 +155,17 @@ fn run(options: Options) {
     fail Refusal { message: "--sheet can't be the animation's file too" }
   }
 
-  given = Trial(job, tips)
+  first = Trial(job, tips)
   title = if options.tips.is_empty() { "Default tips" } else { "Your tips" }
-  suggestion = search.suggest(job, given, options.step)
-  to_make = bit.choose(job, given, options.tips.is_empty(), suggestion)
+  suggestion = search.suggest(job, first, options.step)
+  to_make = bit.choose(job, first, options.tips.is_empty(), suggestion)
   if options.sheet is not none and not to_make.has_edge() {
     problem = "--sheet would have every tip at distance 0, so the bit would cut nothing"
     hint = if is_step_too_coarse(job, options, to_make) { ": try a finer --step" } else { "" }
     fail Refusal { message: "{problem}{hint}" }
   }
 
-  var panels: List<Panel> = [Panel { title, trial: given }]
+  var panels: List<Panel> = [Panel { title, trial: first }]
   if suggestion is some(trial) { panels.push(Panel { title: "Suggested tips", trial }) }
 
   io.save(options.out.path(), picture.draw(job, panels))

@@ -1069,7 +1069,7 @@ test "a tip that grazes the sides, but goes farther past a corner, is told so an
 
 table BluntBit | arguments: Str                                        | is_for_step: Bool {
   suggested    | "--guide 1.5 --cells 25 --step 1 --tip 0.9@0"         | true
-  standard     | "--guide 1 --cells 10 --step 1"                       | true
+  default      | "--guide 1 --cells 10 --step 1"                       | true
   hers         | "--guide 1 --cells 10 --step 1 --tip 0@0 --tip -0@90" | false
   no_room      | "--rounding 100 --cells 10 --play 9.999"              | false
   nor_if_finer | "--rounding 100 --cells 10 --play 9.999 --step 1"     | false

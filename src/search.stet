@@ -26,10 +26,11 @@ pub fn Trial.cuts_outside(self, job: Job) -> Bool {
   job.any_cuts_outside(@tips) or @plate.tally().gouged > 0
 }
 
-// Returns safe tips that do better than the given ones, or none if it finds none. They're no more
-// in number. Any safe tips are better than ones that cut outside the hole. They're rounded to
-// the step before they're judged, but the search for their angles takes no account of it.
-pub fn suggest(job: Job, given: Trial, step: TipStep = finest_step) -> Trial? {
+// Returns safe tips that do better than the first ones, which are the machinist's or else the
+// default ones, or none if it finds none. They're no more in number. Any safe tips are better than
+// ones that cut outside the hole. They're rounded to the step before they're judged, but the search
+// for their angles takes no account of it.
+pub fn suggest(job: Job, first: Trial, step: TipStep = finest_step) -> Trial? {
   claim if result is some(found) {
     every tip in found.tips {
       job.overcut(tip) + job.play <= -0.000001 and not job.cuts_outside(tip)
@@ -37,7 +38,7 @@ pub fn suggest(job: Job, given: Trial, step: TipStep = finest_step) -> Trial? {
   }
 
   claim if result is some(found) {
-    min(1, given.tips.size) <= found.tips.size <= given.tips.size
+    min(1, first.tips.size) <= found.tips.size <= first.tips.size
   }
 
   claim if result is some(found) { are_on_step(found.tips, step) }
@@ -49,32 +50,32 @@ pub fn suggest(job: Job, given: Trial, step: TipStep = finest_step) -> Trial? {
   }
 
   claim if result is some(found) {
-    found.plate.tally().uncut < given.plate.tally().uncut
-      or job.any_cuts_outside(given.tips)
-      or given.plate.tally().gouged > 0
+    found.plate.tally().uncut < first.plate.tally().uncut
+      or job.any_cuts_outside(first.tips)
+      or first.plate.tally().gouged > 0
   }
 
-  claim if job.any_cuts_outside(given.tips) { result is not none }
-  claim if given.plate.tally().gouged > 0 { result is not none }
+  claim if job.any_cuts_outside(first.tips) { result is not none }
+  claim if first.plate.tally().gouged > 0 { result is not none }
 
   // She's never left with more uncut than if she'd just made each tip as long as is safe.
-  claim (result?.plate else given.plate).tally().uncut
-    <= job.drill(resize(job, given.tips, step)).tally().uncut
+  claim (result?.plate else first.plate).tally().uncut
+    <= job.drill(resize(job, first.tips, step)).tally().uncut
 
   // Nor than if she'd taken as many of the default tips.
-  claim (result?.plate else given.plate).tally().uncut
-    <= job.drill(job.corner_tips(step).first_items(given.tips.size)).tally().uncut
+  claim (result?.plate else first.plate).tally().uncut
+    <= job.drill(job.default_tips(step).first_items(first.tips.size)).tally().uncut
 
   // On a tie, the machinist keeps her own angles, and the default tips come last.
-  resized = Trial(job, resize(job, given.tips, step))
-  moved = Trial(job, resize(job, choose_tips(job, given.tips.size), step))
-  standard = Trial(job, job.corner_tips(step).first_items(given.tips.size))
-  best = better_of(better_of(resized, moved), standard)
+  resized = Trial(job, resize(job, first.tips, step))
+  moved = Trial(job, resize(job, place_tips(job, first.tips.size), step))
+  defaults = Trial(job, job.default_tips(step).first_items(first.tips.size))
+  best = better_of(better_of(resized, moved), defaults)
 
   tally = best.plate.tally()
   if tally.gouged > 0 { panic("a safe tip removed a cell outside the hole") }
 
-  is_better = tally.uncut < given.plate.tally().uncut or given.cuts_outside(job)
+  is_better = tally.uncut < first.plate.tally().uncut or first.cuts_outside(job)
   if is_better { best } else { none }
 }
 
@@ -107,8 +108,8 @@ fn resize(job: Job, tips: [Tip], step: TipStep) -> List<Tip> {
   resized
 }
 
-// Chooses up to `count` tips. They go to the corners in turn, to share the load.
-fn choose_tips(job: Job, count: Size) -> List<Tip> {
+// Places up to `count` tips. They go to the corners in turn, to share the load.
+fn place_tips(job: Job, count: Size) -> List<Tip> {
   claim are_safe(job, result)
   claim min(1, count) <= result.size <= count
 

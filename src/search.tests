@@ -25,21 +25,21 @@ test "a tip that cuts outside is pulled in, though it left nothing uncut" {
 
 test "nothing beats the Reuleaux triangle's own corners" {
   job = job_for(4, 0, 20.0)
-  expect suggested_tips(job, job.corner_tips()) is none
+  expect suggested_tips(job, job.default_tips()) is none
 }
 
 test "on rounded corners, tips do better at different angles" {
   job = job_for(4, 30, 20.0)
-  given = Trial(job, job.corner_tips())
-  found = suggest(job, given) else panic("nothing was suggested")
+  first = Trial(job, job.default_tips())
+  found = suggest(job, first) else panic("nothing was suggested")
   expect found.tips.size == 3
-  expect found.plate.tally().uncut < given.plate.tally().uncut * 9 / 10
+  expect found.plate.tally().uncut < first.plate.tally().uncut * 9 / 10
 }
 
 test "two tips straddle a rounded corner, though one alone is best on it" {
   job = Job(Rotor(Polygon { sides: 4, side_length: 20.0 }, 30), 20.0, 200)
-  expect choose_tips(job, 1).map(tip => tip.degrees) == [0.0]
-  [first, second] = choose_tips(job, 2) else panic("there should be two tips")
+  expect place_tips(job, 1).map(tip => tip.degrees) == [0.0]
+  [first, second] = place_tips(job, 2) else panic("there should be two tips")
   expect first.degrees > 350.0 and 120.0 < second.degrees < 130.0
 }
 
@@ -105,7 +105,7 @@ test "no default or suggested tip leaves the hole, however the rotor rattles" (
 ) {
   job = Setup { ..setup, sides }.loose_job(looseness)
   suggested = suggested_tips(job, spots.map(spot => spot.tip(job))) else []
-  for tip in job.corner_tips() + suggested {
+  for tip in job.default_tips() + suggested {
     expect model.rattled_past_sides(job.rotor, job.hole, job.play, tip) < -0.00000099
   }
 }
@@ -122,8 +122,8 @@ test "the default tips are suggested in order, and no more of them than she gave
   job = Job(Rotor(Polygon { sides: 3, side_length: 20.0 }, 20), 20.0, 30)
   count = each(1, 2)
   tips = List.filled_by(count, index => Tip { distance: 8.0, degrees: 20.0 + F64(index) })
-  standard: List<Tip> = [Tip { distance: 8.0, degrees: 0.0 }, Tip { distance: 8.0, degrees: 180.0 }]
-  expect suggested_tips(job, tips, 0.5) is some(found) and found[..] == standard.first_items(count)
+  defaults: List<Tip> = [Tip { distance: 8.0, degrees: 0.0 }, Tip { distance: 8.0, degrees: 180.0 }]
+  expect suggested_tips(job, tips, 0.5) is some(found) and found[..] == defaults.first_items(count)
 }
 
 test "nothing is suggested if rounding takes away the gain" {
@@ -147,24 +147,24 @@ test "a step suggests what rounding by hand and drilling again would" (
   step: TipStep,
 ) {
   job = Setup { ..setup, sides }.loose_job(looseness)
-  given = Trial(job, spots.map(spot => spot.tip(job)))
+  first = Trial(job, spots.map(spot => spot.tip(job)))
 
   // A spot's angle goes once round in 128 units.
   firsts = spots.group_by(spot => Int(spot.angle).floor_mod(128)).values().map(alike => alike[0])
   own = firsts.map(spot => model.rounded_down(job.longest_safe_tip(spot.tip(job).degrees), step))
-  moved = choose_tips(job, spots.size).map(tip => model.rounded_down(tip, step))
+  moved = place_tips(job, spots.size).map(tip => model.rounded_down(tip, step))
   best = if job.drill(moved).tally().uncut < job.drill(own).tally().uncut { moved } else { own }
-  is_better = job.drill(best).tally().uncut < given.plate.tally().uncut or given.cuts_outside(job)
+  is_better = job.drill(best).tally().uncut < first.plate.tally().uncut or first.cuts_outside(job)
   var expected = if is_better { some(best) } else { none }
 
-  standard = job.corner_tips().first_items(spots.size).map(tip => model.rounded_down(tip, step))
-  if job.drill(standard).tally().uncut < job.drill(expected else given.tips).tally().uncut {
-    expected = standard
+  defaults = job.default_tips().first_items(spots.size).map(tip => model.rounded_down(tip, step))
+  if job.drill(defaults).tally().uncut < job.drill(expected else first.tips).tally().uncut {
+    expected = defaults
   }
 
-  expect suggest(job, given, step)?.tips == expected
+  expect suggest(job, first, step)?.tips == expected
 
-  for tip in job.corner_tips(step) + best {
+  for tip in job.default_tips(step) + best {
     expect model.rattled_past_sides(job.rotor, job.hole, job.play, tip) < -0.00000099
   }
 }
@@ -199,6 +199,6 @@ test "no two suggested tips share an angle, however hers are spelled, and no cut
 }
 
 test "nor do any two of the default tips" {
-  tips = job_for(each(3..=64), 0, 20.0).corner_tips()
+  tips = job_for(each(3..=64), 0, 20.0).default_tips()
   expect Set.of(tips.map(tip => exact_angle(tip))).size == tips.size
 }

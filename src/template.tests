@@ -9,7 +9,7 @@ fn job_for(sides: Sides, side_length: F64, rounding: Rounding, play: Play) -> Jo
   Job(Rotor(Polygon { sides, side_length }, rounding), side_length, 10, play)
 }
 
-fn usual_bit(job: Job) -> Bit { Bit { source: :standard, tips: job.corner_tips() } }
+fn usual_bit(job: Job) -> Bit { Bit { source: :default, tips: job.default_tips() } }
 
 fn attribute(element: Str, name: Str) -> Text { between(element, " {name}=\"", "\"") }
 
@@ -158,7 +158,7 @@ test "nor with the most tips, the longest numbers, or the smallest and largest g
   odd = Tip { distance: 0.0000012345678901234567, degrees: -0.0000012345678901234567 }
   _ = expect_laid_out(draw(job, Bit {
     source: :given,
-    tips: job.corner_tips() + List.filled(99, odd),
+    tips: job.default_tips() + List.filled(99, odd),
   }))
 }
 
