@@ -1,13 +1,7 @@
 // Chooses the tips that go on the sheet.
 import ./job { Job }
-import ./search { Trial }
 import ./tip { Tip }
-
-pub table Source | word: Str {
-  given          | "your"
-  default        | "default"
-  suggested      | "suggested"
-}
+import ./trial { Source, Trial }
 
 // The tips to make, and whose they are.
 pub data Bit { source: Source, tips: List<Tip> }
@@ -26,22 +20,23 @@ pub fn Bit.has_edge(self) -> Bool {
 
 // `first` has the machinist's tips, or else the default ones. Hers stay unless they cut outside,
 // and the default ones give way to any suggestion.
-pub fn choose(job: Job, first: Trial, is_default: Bool, suggestion: Trial?) -> Bit {
+pub fn choose(job: Job, first: Trial, suggestion: Trial?) -> Bit {
+  proved require first.source != :suggested
   proved require if first.cuts_outside(job) { suggestion is not none }
   proved require if suggestion is some(found) { not job.any_cuts_outside(found.tips) }
 
   claim result.stays_inside(job)
-  claim if not is_default and not first.cuts_outside(job) {
+  claim if first.source == :given and not first.cuts_outside(job) {
     result.source == :given and identical(result.tips, first.tips)
   } else if suggestion is some(found) {
     result.source == :suggested and identical(result.tips, found.tips)
   } else {
-    is_default and result.source == :default and identical(result.tips, first.tips)
+    first.source == :default and result.source == :default and identical(result.tips, first.tips)
   }
 
-  if suggestion is some(found) and (is_default or first.cuts_outside(job)) {
+  if suggestion is some(found) and (first.source == :default or first.cuts_outside(job)) {
     return Bit { source: :suggested, tips: found.tips }
   }
 
-  Bit { source: if is_default { :default } else { :given }, tips: first.tips }
+  Bit { source: first.source, tips: first.tips }
 }

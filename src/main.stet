@@ -5,13 +5,14 @@ import system
 import ./bit { Bit }
 import ./geometry { Polygon, Sides }
 import ./job { HoleTooSmall, Job, Play, holds_center, most_play }
-import ./picture { Panel }
+import ./picture
 import ./plate { Resolution }
 import ./report
 import ./rotor { Rotor, Rounding }
-import ./search { Trial }
+import ./search
 import ./template
 import ./tip { Tip, TipStep, are_on_step, finest_step }
+import ./trial { Trial }
 
 type Length = F64 where 1.0 <= it <= 10_000.0, "must be from 1 to 10000 mm"
 
@@ -92,27 +93,33 @@ fn advised_hole(rotor: Rotor, play: Play, problem: HoleTooSmall) -> F64 {
   micrometers / 1000.0
 }
 
-fn choose_tips(job: Job, given: [Tip], step: TipStep) -> List<Tip> {
-  claim if succeeds { result.size > 0 }
-  claim if succeeds {
-    if given.is_empty() { are_on_step(result, step) } else { identical(result, given) }
-  }
-
-  // The plate grows to cover the tips, so they need a limit. One this long is never in the hole.
+// The plate grows to cover the tips, so they need a limit. One this long is never in the hole.
+fn refuse_far_tips(job: Job, given: [Tip]) {
   longest = (2.0 * job.hole.circumradius()).ceil()
   if given.first_where(tip => tip.distance > longest) is some(tip) {
     fail Refusal { message: "--tip {tip} is far outside the hole: the limit is {longest} mm" }
   }
+}
 
-  if given.is_empty() { job.default_tips(step) } else { given }
+// Drills the tips that the machinist gave, or the default ones if she gave none.
+fn first_trial(job: Job, given: [Tip], step: TipStep) -> Trial {
+  claim result.tips.size > 0
+  claim if given.is_empty() {
+    result.source == :default and are_on_step(result.tips, step)
+  } else {
+    result.source == :given and identical(result.tips, given)
+  }
+
+  if given.is_empty() { return Trial(job, :default, job.default_tips(step)) }
+  Trial(job, :given, given)
 }
 
 // Whether the finest step would put an edge on the sheet, in place of a bit that has none. That
 // takes another search, which may find a length at other angles than this bit's.
 fn is_step_too_coarse(job: Job, options: Options, edgeless: Bit) -> Bool {
   if edgeless.source == :given or options.step == finest_step { return false }
-  first = Trial(job, choose_tips(job, options.tips, finest_step))
-  bit.choose(job, first, options.tips.is_empty(), search.suggest(job, first)).has_edge()
+  first = first_trial(job, options.tips, finest_step)
+  bit.choose(job, first, search.suggest(job, first)).has_edge()
 }
 
 // Whether both paths would be saved to one file, which needn't exist yet. A save follows a link
@@ -142,36 +149,35 @@ fn run(options: Options) {
   }
 
   // Any others that are printed or drawn are on her step.
-  claim before report.outcome(_, _, trial) { are_hers_or_on_step(trial.tips, options) }
+  claim before report.outcome(_, trial) { are_hers_or_on_step(trial.tips, options) }
   claim before report.sheet(_, made) { are_hers_or_on_step(made.tips, options) }
   claim before template.draw(_, made) { are_hers_or_on_step(made.tips, options) }
   claim before picture.draw(_, drawn) {
-    every panel in drawn { are_hers_or_on_step(panel.trial.tips, options) }
+    every trial in drawn { are_hers_or_on_step(trial.tips, options) }
   }
 
   job = plan_job(options)
-  tips = choose_tips(job, options.tips, options.step)
+  refuse_far_tips(job, options.tips)
   if options.sheet is some(file) and is_one_file(file.path(), options.out.path()) {
     fail Refusal { message: "--sheet can't be the animation's file too" }
   }
 
-  first = Trial(job, tips)
-  title = if options.tips.is_empty() { "Default tips" } else { "Your tips" }
+  first = first_trial(job, options.tips, options.step)
   suggestion = search.suggest(job, first, options.step)
-  to_make = bit.choose(job, first, options.tips.is_empty(), suggestion)
+  to_make = bit.choose(job, first, suggestion)
   if options.sheet is not none and not to_make.has_edge() {
     problem = "--sheet would have every tip at distance 0, so the bit would cut nothing"
     hint = if is_step_too_coarse(job, options, to_make) { ": try a finer --step" } else { "" }
     fail Refusal { message: "{problem}{hint}" }
   }
 
-  var panels: List<Panel> = [Panel { title, trial: first }]
-  if suggestion is some(trial) { panels.push(Panel { title: "Suggested tips", trial }) }
+  var trials: List<Trial> = [first]
+  if suggestion is some(trial) { trials.push(trial) }
 
-  io.save(options.out.path(), picture.draw(job, panels))
+  io.save(options.out.path(), picture.draw(job, trials))
 
   var sections: List<Text> = [report.setup(job)]
-  for panel in panels { sections.push(report.outcome(job, panel.title, panel.trial)) }
+  for trial in trials { sections.push(report.outcome(job, trial)) }
   if suggestion is none {
     sections.push("No safe tips were found that leave less uncut.\n")
   }

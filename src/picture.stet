@@ -7,11 +7,9 @@ import ./material
 import ./motion
 import ./plate { Plate }
 import ./report
-import ./search { Trial }
 import ./svg { Timeline, number, pair }
 import ./tip { Tip }
-
-pub data Panel { title: Str, trial: read Trial }
+import ./trial { Trial }
 
 const margin = 30
 const panel_width = 520
@@ -27,11 +25,12 @@ const ink_color = "#1d2733"
 // A square part of the plate, in millimeters.
 data Window { center: Point, size: F64 }
 
-// Returns a window that holds the guide and all that the panels cut, so that they share a scale.
-fn whole_window(job: Job, panels: [Panel]) -> Window {
+// Returns a window that holds the guide and all that the trials cut, so that their panels share
+// a scale.
+fn whole_window(job: Job, trials: [Trial]) -> Window {
   var shown = job.rotor.guide
-  for panel in panels {
-    for tip in panel.trial.tips {
+  for trial in trials {
+    for tip in trial.tips {
       reached = job.hole.grown(job.overcut(tip))
       if reached.side_length > shown.side_length { shown = reached }
     }
@@ -148,32 +147,32 @@ fn tip_summary(tips: [Tip]) -> Text {
   if listed.size <= 50 { listed } else { tips.size.with_noun("tip", "tips") }
 }
 
-fn draw_panel(job: Job, panel: Panel, index: Int, window: Window, timeline: Timeline) -> Text {
+fn draw_panel(job: Job, trial: Trial, index: Int, window: Window, timeline: Timeline) -> Text {
   id = "cells{index}"
   """
     <g transform="translate({margin + index * (panel_width + margin)})">
-    <text y="{main_top - 12}" font-size="20" font-weight="bold">{panel.title}</text>
-    <text x="{panel_width}" y="{main_top - 12}" font-size="13" text-anchor="end">{tip_summary(panel.trial.tips)}</text>
-    {main_view(job, panel.trial, id, window, timeline)}
-    {corner_view(job, panel.trial, id)}
+    <text y="{main_top - 12}" font-size="20" font-weight="bold">{trial.source.title}</text>
+    <text x="{panel_width}" y="{main_top - 12}" font-size="13" text-anchor="end">{tip_summary(trial.tips)}</text>
+    {main_view(job, trial, id, window, timeline)}
+    {corner_view(job, trial, id)}
     {center_view(job)}
-    {legend(job, panel.trial)}</g>
+    {legend(job, trial)}</g>
 
     """
 }
 
-pub fn draw(job: Job, panels: [Panel]) -> Text {
+pub fn draw(job: Job, trials: [Trial]) -> Text {
   var last_frame = 0
-  for panel in panels {
-    last_frame = max(last_frame, material.last_cutting_frame(panel.trial.plate))
+  for trial in trials {
+    last_frame = max(last_frame, material.last_cutting_frame(trial.plate))
   }
 
   timeline = Timeline(last_frame)
-  window = whole_window(job, panels)
+  window = whole_window(job, trials)
   var body = ""
-  for index, panel in panels { body.add(draw_panel(job, panel, index, window, timeline)) }
+  for index, trial in trials { body.add(draw_panel(job, trial, index, window, timeline)) }
 
-  width = margin + panels.size * (panel_width + margin)
+  width = margin + trials.size * (panel_width + margin)
   heading = "Drilling {hole_name(job.hole.sides)}"
   """
     <svg xmlns="http://www.w3.org/2000/svg" viewBox="0 0 {width} {height}" width="{width}" height="{height}" font-family="Helvetica, Arial, sans-serif" fill="{ink_color}">

@@ -4,8 +4,7 @@ import ./rotor { Rotor, Rounding }
 
 fn picture_of(sides: Sides, rounding: Rounding, tips: [Tip]) -> Text {
   job = Job(Rotor(Polygon { sides, side_length: 20.0 }, rounding), 20.0, 20)
-  trial = Trial(job, tips)
-  draw(job, [Panel { title: "Left", trial }, Panel { title: "Right", trial }])
+  draw(job, [Trial(job, :given, tips), Trial(job, :suggested, tips)])
 }
 
 expect not is_well_formed(each("<g><a></g></a>", "<g>", "<g x=\"1/>", "<g"))
@@ -34,15 +33,15 @@ test "each close-up shows its own panel's cells" {
 
 test "the view holds a cut that goes past the guide" {
   job = Job(Rotor(Polygon { sides: 4, side_length: 20.0 }, 100), 20.0, 10)
-  trial = Trial(job, [Tip { distance: 25.0, degrees: 0.0 }])
-  expect whole_window(job, [Panel { title: "", trial }]).size > 50.0
+  trial = Trial(job, :given, [Tip { distance: 25.0, degrees: 0.0 }])
+  expect whole_window(job, [trial]).size > 50.0
 }
 
 test "play changes nothing in the picture of a tip that cuts outside anyway" {
   rotor = Rotor(Polygon { sides: 4, side_length: 20.0 }, 0)
   pictures = [Job(rotor, 20.0, 10), Job(rotor, 20.0, 10, 2.0)].map(job => {
-    trial = Trial(job, [Tip { distance: 14.0, degrees: 0.0 }])
-    draw(job, [Panel { title: "", trial }])
+    trial = Trial(job, :given, [Tip { distance: 14.0, degrees: 0.0 }])
+    draw(job, [trial])
   })
 
   expect pictures[0] == pictures[1]

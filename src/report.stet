@@ -5,8 +5,8 @@ import ./job { Job }
 import ./motion
 import ./plate { Plate }
 import ./rotor { Rotor }
-import ./search { Trial }
 import ./tip { Tip }
+import ./trial { Trial }
 
 // Describes the guide, the rotor and the hole.
 pub fn setup(job: Job) -> Text {
@@ -29,11 +29,11 @@ pub fn setup(job: Job) -> Text {
 }
 
 // Describes what some tips cut.
-pub fn outcome(job: Job, title: Str, trial: Trial) -> Text {
+pub fn outcome(job: Job, trial: Trial) -> Text {
   plate = trial.plate
   tally = plate.tally()
   """
-    {title}: {tip_options(trial.tips)}
+    {trial.source.title}: {tip_options(trial.tips)}
       Cut:     {amount(plate, tally.cut)}, {tally.cut} cells
       Uncut:   {amount(plate, tally.uncut)}, {tally.uncut} cells
       Total:   {amount(plate, plate.starting_total)}, {plate.starting_total} cells

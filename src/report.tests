@@ -109,7 +109,7 @@ test "a rotor made from the table alone touches every side of the guide and cros
 }
 
 fn expect_depth_is_true(job: Job, tips: [Tip]) {
-  line = between(outcome(job, "Tips", Trial(job, tips)), "Outside: ", "\n")
+  line = between(outcome(job, Trial(job, :given, tips)), "Outside: ", "\n")
   said = if line == "nothing" { 0.0 } else { decimal(between(line, "up to ", " mm past")) }
   seen = tips.map(tip => model.rattled_distance(job.rotor, job.hole, job.play, tip)).max()
     else panic("there are tips")

@@ -6,25 +6,10 @@
 import ./job { Job, are_safe }
 import ./plate { Plate }
 import ./tip { Tip, TipStep, are_on_step, finest_step }
+import ./trial { Trial }
 
 // How many angles are tried on each side of a corner.
 const angles_per_side = 24
-
-// Some tips, and the plate that they leave.
-pub type Trial { pub readonly tips: List<Tip>, pub readonly plate: Plate }
-
-pub fn Trial.new(job: Job, take tips: List<Tip>) -> Trial {
-  claim identical(result.tips, tips)
-  claim identical(result.plate, job.drill(result.tips))
-
-  plate = job.drill(tips)
-  Trial { tips, plate }
-}
-
-// Whether a tip passes a side by more than the tolerance, or by less but removes a cell outside.
-pub fn Trial.cuts_outside(self, job: Job) -> Bool {
-  job.any_cuts_outside(@tips) or @plate.tally().gouged > 0
-}
 
 // Returns safe tips that do better than the first ones, which are the machinist's or else the
 // default ones, or none if it finds none. They're no more in number. Any safe tips are better than
@@ -41,7 +26,7 @@ pub fn suggest(job: Job, first: Trial, step: TipStep = finest_step) -> Trial? {
     min(1, first.tips.size) <= found.tips.size <= first.tips.size
   }
 
-  claim if result is some(found) { are_on_step(found.tips, step) }
+  claim if result is some(found) { found.source == :suggested and are_on_step(found.tips, step) }
   claim if result is some(found) { identical(found.plate, job.drill(found.tips)) }
 
   // This one is checked below, since only geometry says that a safe tip removes no cell outside.
@@ -67,9 +52,9 @@ pub fn suggest(job: Job, first: Trial, step: TipStep = finest_step) -> Trial? {
     <= job.drill(job.default_tips(step).first_items(first.tips.size)).tally().uncut
 
   // On a tie, the machinist keeps her own angles, and the default tips come last.
-  resized = Trial(job, resize(job, first.tips, step))
-  moved = Trial(job, resize(job, place_tips(job, first.tips.size), step))
-  defaults = Trial(job, job.default_tips(step).first_items(first.tips.size))
+  resized = Trial(job, :suggested, resize(job, first.tips, step))
+  moved = Trial(job, :suggested, resize(job, place_tips(job, first.tips.size), step))
+  defaults = Trial(job, :suggested, job.default_tips(step).first_items(first.tips.size))
   best = better_of(better_of(resized, moved), defaults)
 
   tally = best.plate.tally()

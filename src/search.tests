@@ -10,7 +10,7 @@ fn job_for(sides: Sides, rounding: Rounding, hole_side: F64) -> Job {
 }
 
 fn suggested_tips(job: Job, tips: [Tip], step: TipStep = finest_step) -> List<Tip>? {
-  suggest(job, Trial(job, tips), step)?.tips
+  suggest(job, Trial(job, :given, tips), step)?.tips
 }
 
 test "a timid tip is moved out to the rotor's corner" {
@@ -30,7 +30,7 @@ test "nothing beats the Reuleaux triangle's own corners" {
 
 test "on rounded corners, tips do better at different angles" {
   job = job_for(4, 30, 20.0)
-  first = Trial(job, job.default_tips())
+  first = Trial(job, :default, job.default_tips())
   found = suggest(job, first) else panic("nothing was suggested")
   expect found.tips.size == 3
   expect found.plate.tally().uncut < first.plate.tally().uncut * 9 / 10
@@ -61,7 +61,7 @@ test "a suggestion is no more tips, and none is ever seen outside the hole" (
 
   tips =
     spots.map(((tenths, degrees)) => Tip { distance: F64(tenths) / 10.0, degrees: F64(degrees) })
-  found = suggest(job, Trial(job, tips)) else return
+  found = suggest(job, Trial(job, :given, tips)) else return
   expect 1 <= found.tips.size <= 2
   expect found.plate.cells == job.drill(found.tips).cells
 
@@ -79,7 +79,7 @@ test "on any guide, a suggestion reads back as it's printed, and the model keeps
   spots: Spots,
 ) {
   job = setup.job()
-  found = suggest(job, Trial(job, spots.map(spot => spot.tip(job)))) else return
+  found = suggest(job, Trial(job, :given, spots.map(spot => spot.tip(job)))) else return
   typed = found.tips.map(tip => Tip.read("{tip}") else panic("{tip} can't be typed in"))
   expect typed == found.tips
   expect typed.all(tip => tip.distance == (tip.distance * 1000.0).round() / 1000.0)
@@ -147,7 +147,7 @@ test "a step suggests what rounding by hand and drilling again would" (
   step: TipStep,
 ) {
   job = Setup { ..setup, sides }.loose_job(looseness)
-  first = Trial(job, spots.map(spot => spot.tip(job)))
+  first = Trial(job, :given, spots.map(spot => spot.tip(job)))
 
   // A spot's angle goes once round in 128 units.
   firsts = spots.group_by(spot => Int(spot.angle).floor_mod(128)).values().map(alike => alike[0])
@@ -192,7 +192,7 @@ test "no two suggested tips share an angle, however hers are spelled, and no cut
     Tip { distance: job.hole.circumradius(), degrees: F64(angle - turn) / 1000.0 }
   })
 
-  found = suggest(job, Trial(job, tips)) else panic("her tips cut outside")
+  found = suggest(job, Trial(job, :given, tips)) else panic("her tips cut outside")
   expect Set.of(found.tips.map(tip => exact_angle(tip))).size == found.tips.size
   all_resized = tips.map(tip => job.longest_safe_tip(tip.degrees))
   expect found.plate.tally().uncut <= job.drill(all_resized).tally().uncut
