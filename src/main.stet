@@ -3,16 +3,16 @@ import file_details
 import io
 import system
 import ./bit { Bit }
+import ./findings { Findings }
 import ./geometry { Polygon, Sides }
 import ./job { HoleTooSmall, Job, Play, holds_center, most_play }
 import ./picture
 import ./plate { Resolution }
 import ./report
 import ./rotor { Rotor, Rounding }
-import ./search
 import ./template
 import ./tip { Tip, TipStep, are_on_step, finest_step }
-import ./trial { Trial }
+import ./search
 
 type Length = F64 where 1.0 <= it <= 10_000.0, "must be from 1 to 10000 mm"
 
@@ -101,25 +101,18 @@ fn refuse_far_tips(job: Job, given: [Tip]) {
   }
 }
 
-// Drills the tips that the machinist gave, or the default ones if she gave none.
-fn first_trial(job: Job, given: [Tip], step: TipStep) -> Trial {
-  claim result.tips.size > 0
-  claim if given.is_empty() {
-    result.source == :default and are_on_step(result.tips, step)
-  } else {
-    result.source == :given and identical(result.tips, given)
-  }
-
-  if given.is_empty() { return Trial(job, :default, job.default_tips(step)) }
-  Trial(job, :given, given)
-}
-
-// Whether the finest step would put an edge on the sheet, in place of a bit that has none. That
+// A bit with no edge gets no sheet. The step is blamed if the finest one would get a sheet. That
 // takes another search, which may find a length at other angles than this bit's.
-fn is_step_too_coarse(job: Job, options: Options, edgeless: Bit) -> Bool {
-  if edgeless.source == :given or options.step == finest_step { return false }
-  first = first_trial(job, options.tips, finest_step)
-  bit.choose(job, first, search.suggest(job, first)).has_edge()
+fn refuse_edgeless_bit(job: Job, options: Options, bit: Bit) {
+  claim if succeeds { bit.has_edge() }
+
+  if bit.has_edge() { return }
+  is_step_too_coarse = bit.source != :given
+    and options.step != finest_step
+    and Findings(job, options.tips, finest_step).bit.has_edge()
+  problem = "--sheet would have every tip at distance 0, so the bit would cut nothing"
+  hint = if is_step_too_coarse { ": try a finer --step" } else { "" }
+  fail Refusal { message: "{problem}{hint}" }
 }
 
 // Whether both paths would be saved to one file, which needn't exist yet. A save follows a link
@@ -162,32 +155,12 @@ fn run(options: Options) {
     fail Refusal { message: "--sheet can't be the animation's file too" }
   }
 
-  first = first_trial(job, options.tips, options.step)
-  suggestion = search.suggest(job, first, options.step)
-  to_make = bit.choose(job, first, suggestion)
-  if options.sheet is not none and not to_make.has_edge() {
-    problem = "--sheet would have every tip at distance 0, so the bit would cut nothing"
-    hint = if is_step_too_coarse(job, options, to_make) { ": try a finer --step" } else { "" }
-    fail Refusal { message: "{problem}{hint}" }
-  }
+  findings = Findings(job, options.tips, options.step)
+  if options.sheet is not none { refuse_edgeless_bit(job, options, findings.bit) }
 
-  var trials: List<Trial> = [first]
-  if suggestion is some(trial) { trials.push(trial) }
-
-  io.save(options.out.path(), picture.draw(job, trials))
-
-  var sections: List<Text> = [report.setup(job)]
-  for trial in trials { sections.push(report.outcome(job, trial)) }
-  if suggestion is none {
-    sections.push("No safe tips were found that leave less uncut.\n")
-  }
-
-  if options.sheet is some(file) {
-    io.save(file.path(), template.draw(job, to_make))
-    sections.push(report.sheet(job, to_make))
-  }
-
-  io.write_stdout(sections.join("\n"))
+  io.save(options.out.path(), picture.draw(job, findings.trials))
+  if options.sheet is some(file) { io.save(file.path(), template.draw(job, findings.bit)) }
+  io.write_stdout(report.whole(job, findings, has_sheet: options.sheet is not none))
 }
 
 fn main() -> u8 {

@@ -1,5 +1,6 @@
 // Words the results for the machinist.
 import ./bit { Bit }
+import ./findings { Findings }
 import ./geometry { Point }
 import ./job { Job }
 import ./motion
@@ -8,8 +9,22 @@ import ./rotor { Rotor }
 import ./tip { Tip }
 import ./trial { Trial }
 
+// The setup, what each set of tips cuts, and the table if there's a sheet.
+pub fn whole(job: Job, findings: Findings, has_sheet: Bool) -> Text {
+  proved require if has_sheet { findings.bit.stays_inside(job) and findings.bit.has_edge() }
+
+  var sections: List<Text> = [setup(job)]
+  for trial in findings.trials { sections.push(outcome(job, trial)) }
+  if not findings.has_suggestion() {
+    sections.push("No safe tips were found that leave less uncut.\n")
+  }
+
+  if has_sheet { sections.push(sheet(job, findings.bit)) }
+  sections.join("\n")
+}
+
 // Describes the guide, the rotor and the hole.
-pub fn setup(job: Job) -> Text {
+fn setup(job: Job) -> Text {
   guide = job.rotor.guide
   wander = motion.wander(job.poses)
   play = if job.play == 0.0 {
@@ -29,7 +44,7 @@ pub fn setup(job: Job) -> Text {
 }
 
 // Describes what some tips cut.
-pub fn outcome(job: Job, trial: Trial) -> Text {
+fn outcome(job: Job, trial: Trial) -> Text {
   plate = trial.plate
   tally = plate.tally()
   """
