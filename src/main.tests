@@ -1,84 +1,81 @@
-// These tests run the real main on a simulated machine.
+// Helpers for the tests in command/, which run the real main on a simulated machine. That folder
+// has a file for each subject.
 import server/scenarios { CommandResult, read_file, run_command, write_file }
 import ./material
 import ./model
-import ./readback { between, decimal, paints, point_of, whole }
+import ./readback { between, decimal, paints, point_of, printed_tips, whole }
 import ./setups { GuideSize }
 
-fn with_tool(scene: fn()) { scenarios.run(main, autostart: false, scene) }
+// Each command that's recorded here is followed by the whole report that it prints.
+const transcript: Str = embed "command/reports.txt"
 
-fn drill(options: Str) -> CommandResult { run_command("out.svg {options}") }
-
-const no_edge =
+pub const no_edge =
   "squarehole: --sheet would have every tip at distance 0, so the bit would cut nothing"
 
-test "reports the classic square drill" with scenarios {
-  stdout = """
-    Guide:   4 sides of 20 mm
-    Rotor:   3 corners, 11.547 mm from its center
-    Fit:     touches every side and crosses none, within 0.000001 mm
-    Center:  wanders up to 1.631 mm from the middle
-    Hole:    4 sides of 20 mm
+pub fn with_tool(scene: fn()) { scenarios.run(main, autostart: false, scene) }
 
-    Default tips: --tip 11.547@0 --tip 11.547@120 --tip 11.547@240
-      Cut:     395.100 mm² (98.78%), 158040 cells
-      Uncut:   4.900 mm² (1.22%), 1960 cells
-      Total:   400.000 mm² (100.00%), 160000 cells
-      Outside: nothing
+pub fn drill(options: Str) -> CommandResult { run_command("out.svg {options}") }
 
-    No safe tips were found that leave less uncut.
+pub fn saved(name: Str) -> Text { read_file(name) else panic("{name} wasn't saved") }
 
-    """
-  with_tool(() => { expect drill("") == CommandResult { stdout } })
+pub fn recorded_report(options: Str) -> Text {
+  command = "$ squarehole out.svg {options}".trim_end() + "\n"
+  between(transcript, command, "\n$ ")
 }
 
-test "one tip leaves only the corners, whichever corner it's on" with scenarios {
-  degrees = each(0, 120, 360, -360)
-  stdout = """
-    Guide:   4 sides of 20 mm
-    Rotor:   3 corners, 11.547 mm from its center
-    Fit:     touches every side and crosses none, within 0.000001 mm
-    Center:  wanders up to 1.631 mm from the middle
-    Hole:    4 sides of 20 mm
-
-    Your tips: --tip 11.547@{degrees}
-      Cut:     395.138 mm² (98.78%), 10077 cells
-      Uncut:   4.862 mm² (1.22%), 124 cells
-      Total:   400.000 mm² (100.00%), 10201 cells
-      Outside: nothing
-
-    No safe tips were found that leave less uncut.
-
-    """
-  with_tool(() => {
-    expect drill("--cells 101 --tip 11.547@{degrees}") == CommandResult { stdout }
-  })
+// Runs a command that's in the transcript, and compares its whole report with that one, and with
+// the picture. It returns the report, so that a test can point to the lines that it's about.
+pub fn checked_report(options: Str) -> Text {
+  stdout = recorded_report(options)
+  expect drill(options) == CommandResult { stdout }
+  expect_picture_matches(stdout)
+  stdout
 }
 
-test "a tip that overshoots the square leaves nothing uncut" with scenarios {
-  stdout = """
-    Guide:   4 sides of 20 mm
-    Rotor:   3 corners, 11.547 mm from its center
-    Fit:     touches every side and crosses none, within 0.000001 mm
-    Center:  wanders up to 1.631 mm from the middle
-    Hole:    4 sides of 20 mm
+// Runs any command, and compares its report with the picture.
+pub fn pictured_report(options: Str) -> Text {
+  ran = drill(options)
+  expect ran.exit_code == 0
+  expect_picture_matches(ran.stdout)
+  ran.stdout
+}
 
-    Your tips: --tip 13@0
-      Cut:     400.000 mm² (100.00%), 625 cells
-      Uncut:   0.000 mm² (0.00%), 0 cells
-      Total:   400.000 mm² (100.00%), 625 cells
-      Outside: 117.760 mm², up to 1.453 mm past the hole
+// Counts the cells of each color in each of the saved picture's panels, and compares them and the
+// panel's legend with the report.
+pub fn expect_picture_matches(report: Str) {
+  outcomes = report.split_text("\n\n").filter(section => section.contains("  Cut:"))
+  panels = saved("out.svg").split_text("<g id=\"cells").map(panel => "{panel}")[1..]
+  expect panels.size == outcomes.size
+  for index, outcome in outcomes {
+    panel = panels[index]
+    width = whole("{-2.0 * decimal(between(panel, ") translate(", " "))}")
+    colors = paints(panel.cut_text("</g>").0, width).values().map(paint => paint.color)
+    for (name, legend, color) in [
+      ("Cut:", "Cut", material.cut_color),
+      ("Uncut:", "Left uncut", material.leftover_color),
+    ] {
+      amount = between(between(panel, ">{legend}</text>", "/text>"), ">", "<")
+      cells = colors.count(each => each == color)
+      expect between(outcome, name, "\n").trim() == "{amount}, {cells} cells"
+    }
 
-    Suggested tips: --tip 11.547@0
-      Cut:     397.440 mm² (99.36%), 621 cells
-      Uncut:   2.560 mm² (0.64%), 4 cells
-      Total:   400.000 mm² (100.00%), 625 cells
-      Outside: nothing
+    red = colors.count(color => color == material.gouge_color)
+    outside = between(outcome, "Outside: ", "\n").cut(',').0
+    expect between(between(panel, "outside the hole</text>", "/text>"), ">", "<") == outside
+    if outside == "nothing" {
+      expect red == 0
+    } else {
+      cell_size = decimal(between(panel, "scale(", ")"))
+      expect outside == "{(F64(red) * cell_size * cell_size).to_fixed(3)} mm²"
+    }
+  }
+}
 
-    """
-  with_tool(() => {
-    expect drill("--cells 25 --tip 13@0") == CommandResult { stdout }
-  })
+// `tag` is how an edge's markup begins.
+pub fn expect_edges_end_at(drawing: Str, tag: Str, tips: [Tip]) {
+  ends = drawing.split_text("{tag} d=\"M0 0L").list()[1..].map(edge => point_of(edge.cut('"').0))
+  expect ends.size == tips.size
+  for index, tip in tips { expect (ends[index] - tip.point()).length() < 1e-5 }
 }
 
 test "tips that leave as little as any aren't moved" with scenarios {
@@ -100,92 +97,6 @@ test "tips that leave as little as any aren't moved" with scenarios {
     """
   with_tool(() => {
     expect drill("--cells 25 --tip 11.547@0 --tip 5@90") == CommandResult { stdout }
-  })
-}
-
-test "a tip that overshoots a smaller hexagon leaves nothing uncut" with scenarios {
-  stdout = """
-    Guide:   6 sides of 20 mm
-    Rotor:   5 corners, 18.112 mm from its center
-    Fit:     touches every side and crosses none, within 0.000001 mm
-    Center:  wanders up to 0.799 mm from the middle
-    Hole:    6 sides of 18 mm
-
-    Your tips: --tip 17.5@0
-      Cut:     843.458 mm² (100.00%), 1063 cells
-      Uncut:   0.000 mm² (0.00%), 0 cells
-      Total:   843.458 mm² (100.00%), 1063 cells
-      Outside: 103.151 mm², up to 1.134 mm past the hole
-
-    Suggested tips: --tip 16.336@0
-      Cut:     829.176 mm² (98.31%), 1045 cells
-      Uncut:   14.282 mm² (1.69%), 18 cells
-      Total:   843.458 mm² (100.00%), 1063 cells
-      Outside: nothing
-
-    """
-  with_tool(() => {
-    expect drill("--sides 6 --hole 18 --tip 17.5@0 --cells 35") == CommandResult { stdout }
-  })
-}
-
-test "a round rotor leaves nothing on the diagonal where its edge starts" with scenarios {
-  stdout = """
-    Guide:   4 sides of 20 mm
-    Rotor:   3 corners, 10.000 mm from its center
-    Fit:     touches every side and crosses none, within 0.000001 mm
-    Center:  wanders up to 0.000 mm from the middle
-    Hole:    4 sides of 20 mm
-
-    Your tips: --tip 15@45
-      Cut:     400.000 mm² (100.00%), 1600 cells
-      Uncut:   0.000 mm² (0.00%), 0 cells
-      Total:   400.000 mm² (100.00%), 1600 cells
-      Outside: 307.000 mm², up to 5.000 mm past the hole
-
-    Suggested tips: --tip 9.999@45
-      Cut:     316.000 mm² (79.00%), 1264 cells
-      Uncut:   84.000 mm² (21.00%), 336 cells
-      Total:   400.000 mm² (100.00%), 1600 cells
-      Outside: nothing
-
-    """
-  with_tool(() => {
-    expect drill("--rounding 100 --cells 40 --tip 15@45") == CommandResult { stdout }
-  })
-}
-
-test "a short tip in a triangle cuts all that it passes over" with scenarios {
-  stdout = """
-    Guide:   3 sides of 20 mm
-    Rotor:   2 corners, 8.660 mm from its center
-    Fit:     touches every side and crosses none, within 0.000001 mm
-    Center:  wanders up to 3.453 mm from the middle
-    Hole:    3 sides of 20 mm
-
-    Your tips: --tip 4@0
-      Cut:     69.551 mm² (40.14%), 639 cells
-      Uncut:   103.728 mm² (59.86%), 953 cells
-      Total:   173.279 mm² (100.00%), 1592 cells
-      Outside: nothing
-
-    Suggested tips: --tip 8.66@0
-      Cut:     173.279 mm² (100.00%), 1592 cells
-      Uncut:   0.000 mm² (0.00%), 0 cells
-      Total:   173.279 mm² (100.00%), 1592 cells
-      Outside: nothing
-
-    """
-  with_tool(() => {
-    expect drill("--sides 3 --cells 35 --tip 4@0") == CommandResult { stdout }
-  })
-}
-
-test "a tip cuts the cells whose centers are exactly on its path" with scenarios {
-  // A circle of 5 cells' radius holds 81 cell centers, and 12 of them are on its rim.
-  with_tool(() => {
-    expect drill("--rounding 100 --cells 25 --tip 4@{each(0, 10)}").stdout
-      .contains("Cut:     51.840 mm² (12.96%), 81 cells")
   })
 }
 
@@ -274,7 +185,7 @@ test "play lets a tip cut outside, and the suggestion and the sheet allow for it
   options = "--cells 40 --tip 11.547@0 --play 0.05"
   with_tool(() => {
     expect drill(options) == CommandResult { stdout }
-    expect_picture_matches_report(options)
+    _ = pictured_report(options)
     expect drill("{options} --sheet bit.svg") == CommandResult { stdout: stdout + sheet }
   })
 }
@@ -289,43 +200,9 @@ test "the play has a line unless it's 0, however little it is" with scenarios {
 test "saves a picture with a panel for each set of tips" with scenarios {
   with_tool(() => {
     expect drill("--cells 40 --tip 8@30").exit_code == 0
-    saved = read_file("out.svg") else panic("there's no picture")
-    expect saved.contains(">Your tips<") and saved.contains(">Suggested tips<")
+    picture = saved("out.svg")
+    expect picture.contains(">Your tips<") and picture.contains(">Suggested tips<")
   })
-}
-
-// Counts the cells of each color in each of the saved picture's panels, and compares them and the
-// panel's legend with the report.
-fn expect_picture_matches_report(options: Str) {
-  ran = drill(options)
-  expect ran.exit_code == 0
-  saved = read_file("out.svg") else panic("there's no picture")
-  outcomes = ran.stdout.split_text("\n\n").filter(section => section.contains("  Cut:"))
-  panels = saved.split_text("<g id=\"cells").map(panel => "{panel}")[1..]
-  expect panels.size == outcomes.size
-  for index, outcome in outcomes {
-    panel = panels[index]
-    width = whole("{-2.0 * decimal(between(panel, ") translate(", " "))}")
-    colors = paints(panel.cut_text("</g>").0, width).values().map(paint => paint.color)
-    for (name, legend, color) in [
-      ("Cut:", "Cut", material.cut_color),
-      ("Uncut:", "Left uncut", material.leftover_color),
-    ] {
-      amount = between(between(panel, ">{legend}</text>", "/text>"), ">", "<")
-      cells = colors.count(each => each == color)
-      expect between(outcome, name, "\n").trim() == "{amount}, {cells} cells"
-    }
-
-    red = colors.count(color => color == material.gouge_color)
-    outside = between(outcome, "Outside: ", "\n").cut(',').0
-    expect between(between(panel, "outside the hole</text>", "/text>"), ">", "<") == outside
-    if outside == "nothing" {
-      expect red == 0
-    } else {
-      cell_size = decimal(between(panel, "scale(", ")"))
-      expect outside == "{(F64(red) * cell_size * cell_size).to_fixed(3)} mm²"
-    }
-  }
 }
 
 type FewSides = Int where 3 <= it <= 8
@@ -341,11 +218,11 @@ test "the picture shows the cells that the report counts" (
   // Any rotor's center stays in these holes, and the longest of the tips is within their limit.
   hole = 20.0 - F64(shrink) / 50.0
   tips = spots[..each(1, 2)].map(spot => "--tip {F64(spot.0) / 15.0}@{spot.1}").join(" ")
-  with_tool(
-    () => expect_picture_matches_report(
+  with_tool(() => {
+    _ = pictured_report(
       "--sides {sides} --rounding {rounding} --cells {cells} --hole {hole} {tips}"
     )
-  )
+  })
 }
 
 // The first tip stops just short of the cell on the apex, and the others remove it. Only the last
@@ -360,7 +237,7 @@ test "a cell outside the hole is counted and drawn, even if a tip only grazes it
 
   options = "--sides 3 --cells 35 --tip {tip}"
   with_tool(() => {
-    expect_picture_matches_report(options)
+    _ = pictured_report(options)
     stdout = drill(options).stdout
     expect between(stdout, "Outside: ", "\n") == outside
     expect stdout.contains("Suggested tips: --tip 8.66@0\n") == (outside != "nothing")
@@ -380,9 +257,9 @@ test "the picture shows every removed cell as gone, however slightly a tip leave
   tip = Tip { distance: side_length * 3.0.sqrt() / 4.0 + F64(excess) * 2e-8, degrees: 0.0 }
   plate = job.drill([tip])
   with_tool(() => {
-    expect_picture_matches_report("--sides 3 --guide {side_length} --cells {cells} --tip {tip}")
-    saved = read_file("out.svg") else panic("there's no picture")
-    painted = paints(between(saved, "<g id=\"cells0\">", "</g>"), plate.width)
+    _ = pictured_report("--sides 3 --guide {side_length} --cells {cells} --tip {tip}")
+    picture = saved("out.svg")
+    painted = paints(between(picture, "<g id=\"cells0\">", "</g>"), plate.width)
     for index, cell in plate.cells {
       is_gone = painted.get(index) is some(paint) and paint.color != material.leftover_color
       expect is_gone == cell.is_removed()
@@ -610,7 +487,7 @@ test "a sheet changes nothing else, and its tips are drawn and stay in the hole"
   options = "--sides {sides} --rounding {rounding} --cells 10 --hole {hole} --play {play}{given}"
   with_tool(() => {
     plain = drill(options)
-    picture = read_file("out.svg") else panic("there's no picture")
+    picture = saved("out.svg")
     expect plain.exit_code == 0 and read_file("bit.svg") is none
 
     sheeted = drill("{options} --sheet bit.svg")
@@ -622,7 +499,7 @@ test "a sheet changes nothing else, and its tips are drawn and stay in the hole"
 
     stdout = sheeted.stdout
     printed = stdout.strip_prefix("{plain.stdout}\nSheet for ") else panic("the report has changed")
-    drawn = read_file("bit.svg") else panic("there's no sheet")
+    drawn = saved("bit.svg")
     words = between(printed, "tips: ", "\n").words().filter(word => word != "--tip")
     expect words.size > 0 and drawn.count("<circle") == words.size
 
@@ -656,7 +533,7 @@ test "default tips are rounded to the step" with scenarios {
   options = "--cells 25 --step 0.1"
   with_tool(() => {
     expect drill(options) == CommandResult { stdout }
-    expect_picture_matches_report(options)
+    _ = pictured_report(options)
   })
 }
 
@@ -691,7 +568,7 @@ test "her tip stays off the step, on the sheet too, and the suggestion is on it"
   options = "--guide 12.7 --cells 40 --tip 6.234@0 --step 0.25 --sheet bit.svg"
   with_tool(() => {
     expect drill(options) == CommandResult { stdout }
-    expect_picture_matches_report(options)
+    _ = pictured_report(options)
   })
 }
 
@@ -727,7 +604,7 @@ test "a rounded suggestion allows for the play, and goes on the sheet" with scen
   options = "--cells 24 --tip 11.5@120 --play 0.1 --step 0.1 --sheet bit.svg"
   with_tool(() => {
     expect drill(options) == CommandResult { stdout }
-    expect_picture_matches_report(options)
+    _ = pictured_report(options)
   })
 }
 
@@ -752,7 +629,7 @@ test "rounded default tips allow for the play in a hexagon" with scenarios {
   options = "--sides 6 --guide 12 --cells 25 --play 0.05 --step 0.05"
   with_tool(() => {
     expect drill(options) == CommandResult { stdout }
-    expect_picture_matches_report(options)
+    _ = pictured_report(options)
   })
 }
 
@@ -781,7 +658,7 @@ test "the coarsest step rounds the sheet's tips, and none of its other lengths" 
   options = "--hole 18.5 --rounding 100 --cells 20 --step 1 --sheet bit.svg"
   with_tool(() => {
     expect drill(options) == CommandResult { stdout }
-    expect_picture_matches_report(options)
+    _ = pictured_report(options)
   })
 }
 
@@ -809,7 +686,7 @@ test "the finest step suggests whole micrometers" with scenarios {
   options = "--cells 25 --tip 9@0 --step 0.001"
   with_tool(() => {
     expect drill(options) == CommandResult { stdout }
-    expect_picture_matches_report(options)
+    _ = pictured_report(options)
   })
 }
 
@@ -842,21 +719,8 @@ test "a step that's longer than any safe tip leaves the hole uncut" with scenari
   options = "--guide 1 --cells 10 --step 1"
   with_tool(() => {
     expect drill(options) == CommandResult { stdout }
-    expect_picture_matches_report(options)
+    _ = pictured_report(options)
   })
-}
-
-// The tips on the first line of one of the report's sections.
-fn printed_tips(section: Str) -> List<Tip> {
-  words = between(section, "tips: ", "\n").words().filter(word => word != "--tip")
-  words.map(word => Tip.read(word) else panic("{word} can't be typed in"))
-}
-
-// `tag` is how an edge's markup begins.
-fn expect_edges_end_at(drawing: Str, tag: Str, tips: [Tip]) {
-  ends = drawing.split_text("{tag} d=\"M0 0L").list()[1..].map(edge => point_of(edge.cut('"').0))
-  expect ends.size == tips.size
-  for index, tip in tips { expect (ends[index] - tip.point()).length() < 1e-5 }
 }
 
 test "every tip that's printed or drawn is on the step, but hers are left as they were" (
@@ -878,7 +742,7 @@ test "every tip that's printed or drawn is on the step, but hers are left as the
     }
 
     stdout = stepped.stdout
-    picture = read_file("out.svg") else panic("there's no picture")
+    picture = saved("out.svg")
     panels = picture.split_text("<g id=\"cells").list()
     for index, section in stdout.split_text("\n\n").list() {
       if index == 0 { expect plain.starts_with(section) }
@@ -892,7 +756,7 @@ test "every tip that's printed or drawn is on the step, but hers are left as the
       }
 
       if section.starts_with("Sheet") {
-        drawn = read_file("bit.svg") else panic("there's no sheet")
+        drawn = saved("bit.svg")
         expect_edges_end_at(drawn, "<path class=\"edge\"", tips)
         expect between(section, "Opening:", "\n\n") == between(plain, "Opening:", "\n\n")
       } else {
@@ -936,7 +800,7 @@ test "the default tips are suggested if the step spoils the search's, and go on 
   options = "--sides 3 --rounding 20 --cells 30 --step 0.5 --tip 8@20 --tip 8@200 --sheet bit.svg"
   with_tool(() => {
     expect drill(options) == CommandResult { stdout }
-    expect_picture_matches_report(options)
+    _ = pictured_report(options)
   })
 }
 
@@ -964,7 +828,7 @@ test "the default tips are suggested if they alone do better than hers" with sce
   options = "--sides 3 --rounding 20 --cells 30 --step 0.5 --tip 7.5@356.25 --tip 7.5@183.75"
   with_tool(() => {
     expect drill(options) == CommandResult { stdout }
-    expect_picture_matches_report(options)
+    _ = pictured_report(options)
   })
 }
 
@@ -992,7 +856,7 @@ test "the depth counts how far a tip goes past a square's corner" with scenarios
   options = "--hole 14 --cells 25 --tip 11.547@0"
   with_tool(() => {
     expect drill(options) == CommandResult { stdout }
-    expect_picture_matches_report(options)
+    _ = pictured_report(options)
   })
 }
 
@@ -1021,7 +885,7 @@ test "the play carries a tip twice as far past a triangle's corner" with scenari
   options = "--sides 3 --cells 20 --play 0.1 --tip 8.66@0"
   with_tool(() => {
     expect drill(options) == CommandResult { stdout }
-    expect_picture_matches_report(options)
+    _ = pictured_report(options)
   })
 }
 
@@ -1063,7 +927,7 @@ test "a tip that grazes the sides, but goes farther past a corner, is told so an
     expect drill(options) == CommandResult { stdout }
     expect between(stdout, "Outside: ", "\n") == "0.000 mm², up to 0.001 mm past the hole"
     expect stdout.contains("\nNo safe tips were found") and stdout.contains("\nSheet for your tips")
-    expect_picture_matches_report(options)
+    _ = pictured_report(options)
   })
 }
 
@@ -1122,7 +986,7 @@ test "her tip gets a sheet, though the step would leave a default one no length"
   options = "--guide 1.5 --cells 25 --step 1 --tip 0.8@0 --sheet bit.svg"
   with_tool(() => {
     expect drill(options) == CommandResult { stdout }
-    expect_picture_matches_report(options)
+    _ = pictured_report(options)
   })
 }
 
@@ -1150,7 +1014,7 @@ test "a suggestion keeps the first tip at each angle, and hers stay as typed" wi
   options = "--cells 25 --tip 5@0 --tip 9@120 --tip 8@360"
   with_tool(() => {
     expect drill(options) == CommandResult { stdout }
-    expect_picture_matches_report(options)
+    _ = pictured_report(options)
   })
 }
 
@@ -1169,9 +1033,9 @@ test "tips that are whole turns apart are one in the report, the animation and t
     expect stdout.contains("Your tips: --tip 13@{first} --tip 14@{second}\n")
     expect stdout.contains("Suggested tips: --tip {tips[0]}\n")
     expect stdout.contains("Sheet for suggested tips: --tip {tips[0]}\n")
-    picture = read_file("out.svg") else panic("there's no picture")
+    picture = saved("out.svg")
     expect_edges_end_at(picture.split_text("<g id=\"cells").list()[2], "<path", tips + tips)
-    drawn = read_file("bit.svg") else panic("there's no sheet")
+    drawn = saved("bit.svg")
     expect_edges_end_at(drawn, "<path class=\"edge\"", tips)
   })
 }

@@ -2,6 +2,7 @@
 import math { tau }
 import vectors { vec2 }
 import ./geometry { Point, direction }
+import ./tip { Tip }
 
 pub fn between(text: Str, start: Str, end: Str) -> Str {
   rest = text.cut_text(start).1 else panic("there's no {start}")
@@ -15,6 +16,20 @@ pub fn decimal(text: Str) -> F64 { text.to_float() else panic("{text} isn't a nu
 pub fn point_of(text: Str) -> Point {
   [x, y] = text.words().map(word => decimal(word)) else panic("{text} isn't a point")
   vec2(x, y)
+}
+
+// The section of a report that begins with this heading.
+pub fn section(report: Str, heading: Str) -> Text {
+  "{heading}:{between(report, "{heading}:", "\n\n")}"
+}
+
+// What the first line with this label says, in a report or one of its sections.
+pub fn entry(report: Str, label: Str) -> Text { between(report, "{label}:", "\n").trim() }
+
+// The tips on the first line of one of the report's sections.
+pub fn printed_tips(text: Str) -> List<Tip> {
+  words = between(text, "tips: ", "\n").words().filter(word => word != "--tip")
+  words.map(word => Tip.read(word) else panic("{word} can't be typed in"))
 }
 
 // How a cell is drawn: its color, and how far through the loop it appears.

@@ -1,0 +1,105 @@
+$ squarehole out.svg
+Guide:   4 sides of 20 mm
+Rotor:   3 corners, 11.547 mm from its center
+Fit:     touches every side and crosses none, within 0.000001 mm
+Center:  wanders up to 1.631 mm from the middle
+Hole:    4 sides of 20 mm
+
+Default tips: --tip 11.547@0 --tip 11.547@120 --tip 11.547@240
+  Cut:     395.100 mm² (98.78%), 158040 cells
+  Uncut:   4.900 mm² (1.22%), 1960 cells
+  Total:   400.000 mm² (100.00%), 160000 cells
+  Outside: nothing
+
+No safe tips were found that leave less uncut.
+
+$ squarehole out.svg --cells 101 --tip 11.547@0
+Guide:   4 sides of 20 mm
+Rotor:   3 corners, 11.547 mm from its center
+Fit:     touches every side and crosses none, within 0.000001 mm
+Center:  wanders up to 1.631 mm from the middle
+Hole:    4 sides of 20 mm
+
+Your tips: --tip 11.547@0
+  Cut:     395.138 mm² (98.78%), 10077 cells
+  Uncut:   4.862 mm² (1.22%), 124 cells
+  Total:   400.000 mm² (100.00%), 10201 cells
+  Outside: nothing
+
+No safe tips were found that leave less uncut.
+
+$ squarehole out.svg --cells 25 --tip 13@0
+Guide:   4 sides of 20 mm
+Rotor:   3 corners, 11.547 mm from its center
+Fit:     touches every side and crosses none, within 0.000001 mm
+Center:  wanders up to 1.631 mm from the middle
+Hole:    4 sides of 20 mm
+
+Your tips: --tip 13@0
+  Cut:     400.000 mm² (100.00%), 625 cells
+  Uncut:   0.000 mm² (0.00%), 0 cells
+  Total:   400.000 mm² (100.00%), 625 cells
+  Outside: 117.760 mm², up to 1.453 mm past the hole
+
+Suggested tips: --tip 11.547@0
+  Cut:     397.440 mm² (99.36%), 621 cells
+  Uncut:   2.560 mm² (0.64%), 4 cells
+  Total:   400.000 mm² (100.00%), 625 cells
+  Outside: nothing
+
+$ squarehole out.svg --sides 6 --hole 18 --tip 17.5@0 --cells 35
+Guide:   6 sides of 20 mm
+Rotor:   5 corners, 18.112 mm from its center
+Fit:     touches every side and crosses none, within 0.000001 mm
+Center:  wanders up to 0.799 mm from the middle
+Hole:    6 sides of 18 mm
+
+Your tips: --tip 17.5@0
+  Cut:     843.458 mm² (100.00%), 1063 cells
+  Uncut:   0.000 mm² (0.00%), 0 cells
+  Total:   843.458 mm² (100.00%), 1063 cells
+  Outside: 103.151 mm², up to 1.134 mm past the hole
+
+Suggested tips: --tip 16.336@0
+  Cut:     829.176 mm² (98.31%), 1045 cells
+  Uncut:   14.282 mm² (1.69%), 18 cells
+  Total:   843.458 mm² (100.00%), 1063 cells
+  Outside: nothing
+
+$ squarehole out.svg --rounding 100 --cells 40 --tip 15@45
+Guide:   4 sides of 20 mm
+Rotor:   3 corners, 10.000 mm from its center
+Fit:     touches every side and crosses none, within 0.000001 mm
+Center:  wanders up to 0.000 mm from the middle
+Hole:    4 sides of 20 mm
+
+Your tips: --tip 15@45
+  Cut:     400.000 mm² (100.00%), 1600 cells
+  Uncut:   0.000 mm² (0.00%), 0 cells
+  Total:   400.000 mm² (100.00%), 1600 cells
+  Outside: 307.000 mm², up to 5.000 mm past the hole
+
+Suggested tips: --tip 9.999@45
+  Cut:     316.000 mm² (79.00%), 1264 cells
+  Uncut:   84.000 mm² (21.00%), 336 cells
+  Total:   400.000 mm² (100.00%), 1600 cells
+  Outside: nothing
+
+$ squarehole out.svg --sides 3 --cells 35 --tip 4@0
+Guide:   3 sides of 20 mm
+Rotor:   2 corners, 8.660 mm from its center
+Fit:     touches every side and crosses none, within 0.000001 mm
+Center:  wanders up to 3.453 mm from the middle
+Hole:    3 sides of 20 mm
+
+Your tips: --tip 4@0
+  Cut:     69.551 mm² (40.14%), 639 cells
+  Uncut:   103.728 mm² (59.86%), 953 cells
+  Total:   173.279 mm² (100.00%), 1592 cells
+  Outside: nothing
+
+Suggested tips: --tip 8.66@0
+  Cut:     173.279 mm² (100.00%), 1592 cells
+  Uncut:   0.000 mm² (0.00%), 0 cells
+  Total:   173.279 mm² (100.00%), 1592 cells
+  Outside: nothing
