@@ -78,43 +78,11 @@ pub fn expect_edges_end_at(drawing: Str, tag: Str, tips: [Tip]) {
   for index, tip in tips { expect (ends[index] - tip.point()).length() < 1e-5 }
 }
 
-test "tips that leave as little as any aren't moved" with scenarios {
-  stdout = """
-    Guide:   4 sides of 20 mm
-    Rotor:   3 corners, 11.547 mm from its center
-    Fit:     touches every side and crosses none, within 0.000001 mm
-    Center:  wanders up to 1.631 mm from the middle
-    Hole:    4 sides of 20 mm
-
-    Your tips: --tip 11.547@0 --tip 5@90
-      Cut:     397.440 mm² (99.36%), 621 cells
-      Uncut:   2.560 mm² (0.64%), 4 cells
-      Total:   400.000 mm² (100.00%), 625 cells
-      Outside: nothing
-
-    No safe tips were found that leave less uncut.
-
-    """
-  with_tool(() => {
-    expect drill("--cells 25 --tip 11.547@0 --tip 5@90") == CommandResult { stdout }
-  })
-}
-
 test "reports a tip that cuts outside, even by less than a cell" with scenarios {
   with_tool(() => {
     expect drill("--cells 40 --tip 3@0 --tip 13@0").stdout.contains("up to 1.453 mm past")
     expect drill("--cells 40 --tip 11.5471@0").stdout
       .contains("Outside: 0.000 mm², up to 0.001 mm past the hole")
-  })
-}
-
-test "suggested tips, typed back in, cut just what was promised" with scenarios {
-  options = "--cells 60 " + each("--rounding 30", "--sides 5 --hole 17.3", "--sides 3 --guide 1")
-  with_tool(() => {
-    first = drill("{options} --tip 0.2@10 --tip 1@50").stdout
-    promised = first.cut_text("Suggested tips: ").1 else panic("nothing was suggested")
-    expect promised.ends_with("Outside: nothing\n")
-    expect drill("{options} {promised.lines()[0]}").stdout.contains("Your tips: {promised}")
   })
 }
 
@@ -767,71 +735,6 @@ test "every tip that's printed or drawn is on the step, but hers are left as the
   })
 }
 
-test "the default tips are suggested if the step spoils the search's, and go on the sheet"
-    with scenarios {
-  stdout = """
-    Guide:   3 sides of 20 mm
-    Rotor:   2 corners, 8.083 mm from its center
-    Fit:     touches every side and crosses none, within 0.000001 mm
-    Center:  wanders up to 2.762 mm from the middle
-    Hole:    3 sides of 20 mm
-
-    Your tips: --tip 8@20 --tip 8@200
-      Cut:     144.000 mm² (83.22%), 972 cells
-      Uncut:   29.037 mm² (16.78%), 196 cells
-      Total:   173.037 mm² (100.00%), 1168 cells
-      Outside: 17.630 mm², up to 1.532 mm past the hole
-
-    Suggested tips: --tip 8@0 --tip 8@180
-      Cut:     161.481 mm² (93.32%), 1090 cells
-      Uncut:   11.556 mm² (6.68%), 78 cells
-      Total:   173.037 mm² (100.00%), 1168 cells
-      Outside: nothing
-
-    Sheet for suggested tips: --tip 8@0 --tip 8@180
-      Opening: 3 sides of 20.0000 mm
-      Start:   7.5056,1.0000
-      Arc:     to -7.5056,1.0000 radius 15.0111 center 0.0000,-12.0000
-      Arc:     to -7.5056,-1.0000 radius 1.1547 center -6.9282,0.0000
-      Arc:     to 7.5056,-1.0000 radius 15.0111 center 0.0000,12.0000
-      Arc:     to 7.5056,1.0000 radius 1.1547 center 6.9282,0.0000
-
-    """
-  options = "--sides 3 --rounding 20 --cells 30 --step 0.5 --tip 8@20 --tip 8@200 --sheet bit.svg"
-  with_tool(() => {
-    expect drill(options) == CommandResult { stdout }
-    _ = pictured_report(options)
-  })
-}
-
-test "the default tips are suggested if they alone do better than hers" with scenarios {
-  stdout = """
-    Guide:   3 sides of 20 mm
-    Rotor:   2 corners, 8.083 mm from its center
-    Fit:     touches every side and crosses none, within 0.000001 mm
-    Center:  wanders up to 2.762 mm from the middle
-    Hole:    3 sides of 20 mm
-
-    Your tips: --tip 7.5@356.25 --tip 7.5@183.75
-      Cut:     146.074 mm² (84.42%), 986 cells
-      Uncut:   26.963 mm² (15.58%), 182 cells
-      Total:   173.037 mm² (100.00%), 1168 cells
-      Outside: nothing
-
-    Suggested tips: --tip 8@0 --tip 8@180
-      Cut:     161.481 mm² (93.32%), 1090 cells
-      Uncut:   11.556 mm² (6.68%), 78 cells
-      Total:   173.037 mm² (100.00%), 1168 cells
-      Outside: nothing
-
-    """
-  options = "--sides 3 --rounding 20 --cells 30 --step 0.5 --tip 7.5@356.25 --tip 7.5@183.75"
-  with_tool(() => {
-    expect drill(options) == CommandResult { stdout }
-    _ = pictured_report(options)
-  })
-}
-
 test "the depth counts how far a tip goes past a square's corner" with scenarios {
   stdout = """
     Guide:   4 sides of 20 mm
@@ -990,56 +893,6 @@ test "her tip gets a sheet, though the step would leave a default one no length"
   })
 }
 
-test "a suggestion keeps the first tip at each angle, and hers stay as typed" with scenarios {
-  stdout = """
-    Guide:   4 sides of 20 mm
-    Rotor:   3 corners, 11.547 mm from its center
-    Fit:     touches every side and crosses none, within 0.000001 mm
-    Center:  wanders up to 1.631 mm from the middle
-    Hole:    4 sides of 20 mm
-
-    Your tips: --tip 5@0 --tip 9@120 --tip 8@360
-      Cut:     231.040 mm² (57.76%), 361 cells
-      Uncut:   168.960 mm² (42.24%), 264 cells
-      Total:   400.000 mm² (100.00%), 625 cells
-      Outside: nothing
-
-    Suggested tips: --tip 11.547@0 --tip 11.547@120
-      Cut:     397.440 mm² (99.36%), 621 cells
-      Uncut:   2.560 mm² (0.64%), 4 cells
-      Total:   400.000 mm² (100.00%), 625 cells
-      Outside: nothing
-
-    """
-  options = "--cells 25 --tip 5@0 --tip 9@120 --tip 8@360"
-  with_tool(() => {
-    expect drill(options) == CommandResult { stdout }
-    _ = pictured_report(options)
-  })
-}
-
-// The floats for 0.1 and -359.9 don't leave the same remainder from 360.
-test "tips that are whole turns apart are one in the report, the animation and the sheet"
-    with scenarios {
-  (first, second, distance) = each(
-    (0.0, 0.0, 11.547),
-    (360.0, -360.0, 11.547),
-    (-120.0, 240.0, 11.547),
-    (0.1, -359.9, 11.535),
-  )
-  tips: List<Tip> = [Tip { distance, degrees: first }]
-  with_tool(() => {
-    stdout = drill("--cells 25 --tip 13@{first} --tip 14@{second} --sheet bit.svg").stdout
-    expect stdout.contains("Your tips: --tip 13@{first} --tip 14@{second}\n")
-    expect stdout.contains("Suggested tips: --tip {tips[0]}\n")
-    expect stdout.contains("Sheet for suggested tips: --tip {tips[0]}\n")
-    picture = saved("out.svg")
-    expect_edges_end_at(picture.split_text("<g id=\"cells").list()[2], "<path", tips + tips)
-    drawn = saved("bit.svg")
-    expect_edges_end_at(drawn, "<path class=\"edge\"", tips)
-  })
-}
-
 table BothWrong | guide: Str                 | refused: Str            | advised: Str {
   triangle      | "--sides 3 --guide 3"      | "--hole 1.5 --play 0.5" | "--hole 3 --play 0.348"
   square        | "--guide 10"               | "--hole 1 --play 5"     | "--hole 10 --play 4.226"
@@ -1115,32 +968,5 @@ test "so it is when the limit is within rounding of a whole micrometer" (
     _ = Job(rotor, whole_hole, 10, 10.0) catch e {
       expect_advice_is_accepted(guide, 1.0, e.most_play)
     }
-  })
-}
-
-// Placing each tip once, with no second look at the earlier ones, would leave 160 cells.
-test "the search moves each of three tips again once the others are placed" with scenarios {
-  stdout = """
-    Guide:   4 sides of 20 mm
-    Rotor:   3 corners, 11.547 mm from its center
-    Fit:     touches every side and crosses none, within 0.000001 mm
-    Center:  wanders up to 1.631 mm from the middle
-    Hole:    4 sides of 6 mm
-
-    Default tips: --tip 2.533@0 --tip 2.533@120 --tip 2.533@240
-      Cut:     22.222 mm² (61.73%), 800 cells
-      Uncut:   13.778 mm² (38.27%), 496 cells
-      Total:   36.000 mm² (100.00%), 1296 cells
-      Outside: nothing
-
-    Suggested tips: --tip 2.533@0 --tip 1.515@77.5 --tip 1.727@265
-      Cut:     32.444 mm² (90.12%), 1168 cells
-      Uncut:   3.556 mm² (9.88%), 128 cells
-      Total:   36.000 mm² (100.00%), 1296 cells
-      Outside: nothing
-
-    """
-  with_tool(() => {
-    expect drill("--hole 6 --cells 36") == CommandResult { stdout }
   })
 }

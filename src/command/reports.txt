@@ -103,3 +103,102 @@ Suggested tips: --tip 8.66@0
   Uncut:   0.000 mm² (0.00%), 0 cells
   Total:   173.279 mm² (100.00%), 1592 cells
   Outside: nothing
+
+$ squarehole out.svg --cells 25 --tip 11.547@0 --tip 5@90
+Guide:   4 sides of 20 mm
+Rotor:   3 corners, 11.547 mm from its center
+Fit:     touches every side and crosses none, within 0.000001 mm
+Center:  wanders up to 1.631 mm from the middle
+Hole:    4 sides of 20 mm
+
+Your tips: --tip 11.547@0 --tip 5@90
+  Cut:     397.440 mm² (99.36%), 621 cells
+  Uncut:   2.560 mm² (0.64%), 4 cells
+  Total:   400.000 mm² (100.00%), 625 cells
+  Outside: nothing
+
+No safe tips were found that leave less uncut.
+
+$ squarehole out.svg --hole 6 --cells 36
+Guide:   4 sides of 20 mm
+Rotor:   3 corners, 11.547 mm from its center
+Fit:     touches every side and crosses none, within 0.000001 mm
+Center:  wanders up to 1.631 mm from the middle
+Hole:    4 sides of 6 mm
+
+Default tips: --tip 2.533@0 --tip 2.533@120 --tip 2.533@240
+  Cut:     22.222 mm² (61.73%), 800 cells
+  Uncut:   13.778 mm² (38.27%), 496 cells
+  Total:   36.000 mm² (100.00%), 1296 cells
+  Outside: nothing
+
+Suggested tips: --tip 2.533@0 --tip 1.515@77.5 --tip 1.727@265
+  Cut:     32.444 mm² (90.12%), 1168 cells
+  Uncut:   3.556 mm² (9.88%), 128 cells
+  Total:   36.000 mm² (100.00%), 1296 cells
+  Outside: nothing
+
+$ squarehole out.svg --sides 3 --rounding 20 --cells 30 --step 0.5 --tip 7.5@356.25 --tip 7.5@183.75
+Guide:   3 sides of 20 mm
+Rotor:   2 corners, 8.083 mm from its center
+Fit:     touches every side and crosses none, within 0.000001 mm
+Center:  wanders up to 2.762 mm from the middle
+Hole:    3 sides of 20 mm
+
+Your tips: --tip 7.5@356.25 --tip 7.5@183.75
+  Cut:     146.074 mm² (84.42%), 986 cells
+  Uncut:   26.963 mm² (15.58%), 182 cells
+  Total:   173.037 mm² (100.00%), 1168 cells
+  Outside: nothing
+
+Suggested tips: --tip 8@0 --tip 8@180
+  Cut:     161.481 mm² (93.32%), 1090 cells
+  Uncut:   11.556 mm² (6.68%), 78 cells
+  Total:   173.037 mm² (100.00%), 1168 cells
+  Outside: nothing
+
+$ squarehole out.svg --sides 3 --rounding 20 --cells 30 --step 0.5 --tip 8@20 --tip 8@200 --sheet bit.svg
+Guide:   3 sides of 20 mm
+Rotor:   2 corners, 8.083 mm from its center
+Fit:     touches every side and crosses none, within 0.000001 mm
+Center:  wanders up to 2.762 mm from the middle
+Hole:    3 sides of 20 mm
+
+Your tips: --tip 8@20 --tip 8@200
+  Cut:     144.000 mm² (83.22%), 972 cells
+  Uncut:   29.037 mm² (16.78%), 196 cells
+  Total:   173.037 mm² (100.00%), 1168 cells
+  Outside: 17.630 mm², up to 1.532 mm past the hole
+
+Suggested tips: --tip 8@0 --tip 8@180
+  Cut:     161.481 mm² (93.32%), 1090 cells
+  Uncut:   11.556 mm² (6.68%), 78 cells
+  Total:   173.037 mm² (100.00%), 1168 cells
+  Outside: nothing
+
+Sheet for suggested tips: --tip 8@0 --tip 8@180
+  Opening: 3 sides of 20.0000 mm
+  Start:   7.5056,1.0000
+  Arc:     to -7.5056,1.0000 radius 15.0111 center 0.0000,-12.0000
+  Arc:     to -7.5056,-1.0000 radius 1.1547 center -6.9282,0.0000
+  Arc:     to 7.5056,-1.0000 radius 15.0111 center 0.0000,12.0000
+  Arc:     to 7.5056,1.0000 radius 1.1547 center 6.9282,0.0000
+
+$ squarehole out.svg --cells 25 --tip 5@0 --tip 9@120 --tip 8@360
+Guide:   4 sides of 20 mm
+Rotor:   3 corners, 11.547 mm from its center
+Fit:     touches every side and crosses none, within 0.000001 mm
+Center:  wanders up to 1.631 mm from the middle
+Hole:    4 sides of 20 mm
+
+Your tips: --tip 5@0 --tip 9@120 --tip 8@360
+  Cut:     231.040 mm² (57.76%), 361 cells
+  Uncut:   168.960 mm² (42.24%), 264 cells
+  Total:   400.000 mm² (100.00%), 625 cells
+  Outside: nothing
+
+Suggested tips: --tip 11.547@0 --tip 11.547@120
+  Cut:     397.440 mm² (99.36%), 621 cells
+  Uncut:   2.560 mm² (0.64%), 4 cells
+  Total:   400.000 mm² (100.00%), 625 cells
+  Outside: nothing
