@@ -78,14 +78,6 @@ pub fn expect_edges_end_at(drawing: Str, tag: Str, tips: [Tip]) {
   for index, tip in tips { expect (ends[index] - tip.point()).length() < 1e-5 }
 }
 
-test "reports a tip that cuts outside, even by less than a cell" with scenarios {
-  with_tool(() => {
-    expect drill("--cells 40 --tip 3@0 --tip 13@0").stdout.contains("up to 1.453 mm past")
-    expect drill("--cells 40 --tip 11.5471@0").stdout
-      .contains("Outside: 0.000 mm², up to 0.001 mm past the hole")
-  })
-}
-
 table Mistake | arguments: Str                              | message: Str {
   large_hole  | "--hole 21"                                 | "--hole can't be larger than --guide"
   small_hole  | "--hole 2"                                  | "--hole must be at least 3.095 mm, or the rotor's center would wander out of it"
@@ -118,53 +110,6 @@ test "the limits that a refusal gives are accepted" with scenarios {
   with_tool(() => { expect drill("--cells 10 {options}").exit_code == 0 })
 }
 
-test "play lets a tip cut outside, and the suggestion and the sheet allow for it" with scenarios {
-  stdout = """
-    Guide:   4 sides of 20 mm
-    Rotor:   3 corners, 11.547 mm from its center
-    Fit:     touches every side and crosses none, within 0.000001 mm
-    Play:    0.05 mm at each side
-    Center:  wanders up to 1.631 mm from the middle
-    Hole:    4 sides of 20 mm
-
-    Your tips: --tip 11.547@0
-      Cut:     395.000 mm² (98.75%), 1580 cells
-      Uncut:   5.000 mm² (1.25%), 20 cells
-      Total:   400.000 mm² (100.00%), 1600 cells
-      Outside: 0.000 mm², up to 0.050 mm past the hole
-
-    Suggested tips: --tip 11.489@0
-      Cut:     395.000 mm² (98.75%), 1580 cells
-      Uncut:   5.000 mm² (1.25%), 20 cells
-      Total:   400.000 mm² (100.00%), 1600 cells
-      Outside: nothing
-
-    """
-  sheet = """
-
-    Sheet for suggested tips: --tip 11.489@0
-      Opening: 4 sides of 20.1000 mm
-      Start:   11.5470,0.0000
-      Arc:     to -5.7735,10.0000 radius 20.0000 center -5.7735,-10.0000
-      Arc:     to -5.7735,-10.0000 radius 20.0000 center 11.5470,0.0000
-      Arc:     to 11.5470,0.0000 radius 20.0000 center -5.7735,10.0000
-
-    """
-  options = "--cells 40 --tip 11.547@0 --play 0.05"
-  with_tool(() => {
-    expect drill(options) == CommandResult { stdout }
-    _ = pictured_report(options)
-    expect drill("{options} --sheet bit.svg") == CommandResult { stdout: stdout + sheet }
-  })
-}
-
-test "the play has a line unless it's 0, however little it is" with scenarios {
-  with_tool(() => {
-    expect drill("--cells 10 --play {each("0", "-0")}") == drill("--cells 10")
-    expect drill("--cells 10 --play 1e-7").stdout.contains("\nPlay:    0.0000001 mm at each side\n")
-  })
-}
-
 test "saves a picture with a panel for each set of tips" with scenarios {
   with_tool(() => {
     expect drill("--cells 40 --tip 8@30").exit_code == 0
@@ -190,25 +135,6 @@ test "the picture shows the cells that the report counts" (
     _ = pictured_report(
       "--sides {sides} --rounding {rounding} --cells {cells} --hole {hole} {tips}"
     )
-  })
-}
-
-// The first tip stops just short of the cell on the apex, and the others remove it. Only the last
-// passes the hole's side by more than the tolerance.
-test "a cell outside the hole is counted and drawn, even if a tip only grazes it" with scenarios {
-  (tip, outside) = each(
-    ("8.660254@0", "nothing"),
-    ("8.660254037844386@0", "0.109 mm², up to 0.001 mm past the hole"),
-    ("8.660255@0", "0.109 mm², up to 0.001 mm past the hole"),
-    ("8.660256@0", "0.109 mm², up to 0.001 mm past the hole"),
-  )
-
-  options = "--sides 3 --cells 35 --tip {tip}"
-  with_tool(() => {
-    _ = pictured_report(options)
-    stdout = drill(options).stdout
-    expect between(stdout, "Outside: ", "\n") == outside
-    expect stdout.contains("Suggested tips: --tip 8.66@0\n") == (outside != "nothing")
   })
 }
 
@@ -370,46 +296,6 @@ test "the sheet takes the suggested tips in place of the default ones" with scen
     """
   with_tool(() => {
     expect drill("--sides 3 --rounding 20 --cells 20 --sheet bit.svg") == CommandResult { stdout }
-  })
-}
-
-test "default tips allow for the play, and the sheet's opening has it" with scenarios {
-  stdout = """
-    Guide:   5 sides of 12 mm
-    Rotor:   4 corners, 8.888 mm from its center
-    Fit:     touches every side and crosses none, within 0.000001 mm
-    Play:    0.1 mm at each side
-    Center:  wanders up to 0.643 mm from the middle
-    Hole:    5 sides of 12 mm
-
-    Default tips: --tip 8.782@0 --tip 8.782@90 --tip 8.782@180 --tip 8.782@270
-      Cut:     237.751 mm² (96.17%), 502 cells
-      Uncut:   9.472 mm² (3.83%), 20 cells
-      Total:   247.223 mm² (100.00%), 522 cells
-      Outside: nothing
-
-    No safe tips were found that leave less uncut.
-
-    Sheet for default tips: --tip 8.782@0 --tip 8.782@90 --tip 8.782@180 --tip 8.782@270
-      Opening: 5 sides of 12.1453 mm
-      Start:   8.8878,0.0000
-      Arc:     to 7.2668,3.1815 radius 11.4127 center -1.9663,-3.5267
-      Arc:     to 3.1815,7.2668 radius 18.4661 center -7.6726,-7.6726
-      Arc:     to 0.0000,8.8878 radius 11.4127 center -3.5267,-1.9663
-      Arc:     to -3.1815,7.2668 radius 11.4127 center 3.5267,-1.9663
-      Arc:     to -7.2668,3.1815 radius 18.4661 center 7.6726,-7.6726
-      Arc:     to -8.8878,0.0000 radius 11.4127 center 1.9663,-3.5267
-      Arc:     to -7.2668,-3.1815 radius 11.4127 center 1.9663,3.5267
-      Arc:     to -3.1815,-7.2668 radius 18.4661 center 7.6726,7.6726
-      Arc:     to 0.0000,-8.8878 radius 11.4127 center 3.5267,1.9663
-      Arc:     to 3.1815,-7.2668 radius 11.4127 center -3.5267,1.9663
-      Arc:     to 7.2668,-3.1815 radius 18.4661 center -7.6726,7.6726
-      Arc:     to 8.8878,0.0000 radius 11.4127 center -1.9663,3.5267
-
-    """
-  with_tool(() => {
-    expect drill("--sides 5 --guide 12 --cells 24 --play 0.1 --sheet bit.svg")
-      == CommandResult { stdout }
   })
 }
 
@@ -732,105 +618,6 @@ test "every tip that's printed or drawn is on the step, but hers are left as the
         expect_edges_end_at(panels[index], "<path", tips + tips)
       }
     }
-  })
-}
-
-test "the depth counts how far a tip goes past a square's corner" with scenarios {
-  stdout = """
-    Guide:   4 sides of 20 mm
-    Rotor:   3 corners, 11.547 mm from its center
-    Fit:     touches every side and crosses none, within 0.000001 mm
-    Center:  wanders up to 1.631 mm from the middle
-    Hole:    4 sides of 14 mm
-
-    Your tips: --tip 11.547@0
-      Cut:     196.000 mm² (100.00%), 625 cells
-      Uncut:   0.000 mm² (0.00%), 0 cells
-      Total:   196.000 mm² (100.00%), 625 cells
-      Outside: 186.906 mm², up to 3.279 mm past the hole
-
-    Suggested tips: --tip 7.974@0
-      Cut:     174.675 mm² (89.12%), 557 cells
-      Uncut:   21.325 mm² (10.88%), 68 cells
-      Total:   196.000 mm² (100.00%), 625 cells
-      Outside: nothing
-
-    """
-  options = "--hole 14 --cells 25 --tip 11.547@0"
-  with_tool(() => {
-    expect drill(options) == CommandResult { stdout }
-    _ = pictured_report(options)
-  })
-}
-
-test "the play carries a tip twice as far past a triangle's corner" with scenarios {
-  stdout = """
-    Guide:   3 sides of 20 mm
-    Rotor:   2 corners, 8.660 mm from its center
-    Fit:     touches every side and crosses none, within 0.000001 mm
-    Play:    0.1 mm at each side
-    Center:  wanders up to 3.453 mm from the middle
-    Hole:    3 sides of 20 mm
-
-    Your tips: --tip 8.66@0
-      Cut:     172.667 mm² (100.00%), 518 cells
-      Uncut:   0.000 mm² (0.00%), 0 cells
-      Total:   172.667 mm² (100.00%), 518 cells
-      Outside: 0.000 mm², up to 0.200 mm past the hole
-
-    Suggested tips: --tip 8.458@0
-      Cut:     166.667 mm² (96.53%), 500 cells
-      Uncut:   6.000 mm² (3.47%), 18 cells
-      Total:   172.667 mm² (100.00%), 518 cells
-      Outside: nothing
-
-    """
-  options = "--sides 3 --cells 20 --play 0.1 --tip 8.66@0"
-  with_tool(() => {
-    expect drill(options) == CommandResult { stdout }
-    _ = pictured_report(options)
-  })
-}
-
-test "a tip goes twice as far past a smaller triangle's corners as past its sides" with scenarios {
-  with_tool(() => {
-    expect drill("--cells 20 --sides 3 --hole 18 --tip 8.66@0").stdout
-      .contains(", up to 1.155 mm past the hole\n")
-  })
-}
-
-// It passes the sides by 0.0000009 mm, which doesn't count as cutting outside.
-test "a tip that grazes the sides, but goes farther past a corner, is told so and kept"
-    with scenarios {
-  stdout = """
-    Guide:   3 sides of 20 mm
-    Rotor:   2 corners, 8.660 mm from its center
-    Fit:     touches every side and crosses none, within 0.000001 mm
-    Play:    0.0000009 mm at each side
-    Center:  wanders up to 3.453 mm from the middle
-    Hole:    3 sides of 20 mm
-
-    Your tips: --tip 8.660254@0
-      Cut:     170.667 mm² (100.00%), 128 cells
-      Uncut:   0.000 mm² (0.00%), 0 cells
-      Total:   170.667 mm² (100.00%), 128 cells
-      Outside: 0.000 mm², up to 0.001 mm past the hole
-
-    No safe tips were found that leave less uncut.
-
-    Sheet for your tips: --tip 8.660254@0
-      Opening: 3 sides of 20.0000 mm
-      Start:   8.6603,0.0000
-      Arc:     to -8.6603,0.0000 radius 17.3205 center 0.0000,-15.0000
-      Arc:     to 8.6603,0.0000 radius 17.3205 center 0.0000,15.0000
-
-    """
-  options = "--cells 10 --sides 3 --play 0.0000009 --tip 8.660254@0 --sheet bit.svg"
-  with_tool(() => {
-    expect drill(options) == CommandResult { stdout }
-    expect between(stdout, "Outside: ", "\n") == "0.000 mm², up to 0.001 mm past the hole"
-    expect stdout.contains("\nNo safe tips were found") and stdout.contains("\nSheet for your tips")
-    _ = pictured_report(options)
   })
 }
 

@@ -23,6 +23,9 @@ pub fn section(report: Str, heading: Str) -> Text {
   "{heading}:{between(report, "{heading}:", "\n\n")}"
 }
 
+// A report as it would be with no sheet.
+pub fn without_table(report: Str) -> Text { report.cut_text("\nSheet for ").0 }
+
 // What the first line with this label says, in a report or one of its sections.
 pub fn entry(report: Str, label: Str) -> Text { between(report, "{label}:", "\n").trim() }
 

@@ -202,3 +202,123 @@ Suggested tips: --tip 11.547@0 --tip 11.547@120
   Uncut:   2.560 mm² (0.64%), 4 cells
   Total:   400.000 mm² (100.00%), 625 cells
   Outside: nothing
+
+$ squarehole out.svg --hole 14 --cells 25 --tip 11.547@0
+Guide:   4 sides of 20 mm
+Rotor:   3 corners, 11.547 mm from its center
+Fit:     touches every side and crosses none, within 0.000001 mm
+Center:  wanders up to 1.631 mm from the middle
+Hole:    4 sides of 14 mm
+
+Your tips: --tip 11.547@0
+  Cut:     196.000 mm² (100.00%), 625 cells
+  Uncut:   0.000 mm² (0.00%), 0 cells
+  Total:   196.000 mm² (100.00%), 625 cells
+  Outside: 186.906 mm², up to 3.279 mm past the hole
+
+Suggested tips: --tip 7.974@0
+  Cut:     174.675 mm² (89.12%), 557 cells
+  Uncut:   21.325 mm² (10.88%), 68 cells
+  Total:   196.000 mm² (100.00%), 625 cells
+  Outside: nothing
+
+$ squarehole out.svg --sides 3 --cells 20 --play 0.1 --tip 8.66@0
+Guide:   3 sides of 20 mm
+Rotor:   2 corners, 8.660 mm from its center
+Fit:     touches every side and crosses none, within 0.000001 mm
+Play:    0.1 mm at each side
+Center:  wanders up to 3.453 mm from the middle
+Hole:    3 sides of 20 mm
+
+Your tips: --tip 8.66@0
+  Cut:     172.667 mm² (100.00%), 518 cells
+  Uncut:   0.000 mm² (0.00%), 0 cells
+  Total:   172.667 mm² (100.00%), 518 cells
+  Outside: 0.000 mm², up to 0.200 mm past the hole
+
+Suggested tips: --tip 8.458@0
+  Cut:     166.667 mm² (96.53%), 500 cells
+  Uncut:   6.000 mm² (3.47%), 18 cells
+  Total:   172.667 mm² (100.00%), 518 cells
+  Outside: nothing
+
+$ squarehole out.svg --cells 10 --sides 3 --play 0.0000009 --tip 8.660254@0 --sheet bit.svg
+Guide:   3 sides of 20 mm
+Rotor:   2 corners, 8.660 mm from its center
+Fit:     touches every side and crosses none, within 0.000001 mm
+Play:    0.0000009 mm at each side
+Center:  wanders up to 3.453 mm from the middle
+Hole:    3 sides of 20 mm
+
+Your tips: --tip 8.660254@0
+  Cut:     170.667 mm² (100.00%), 128 cells
+  Uncut:   0.000 mm² (0.00%), 0 cells
+  Total:   170.667 mm² (100.00%), 128 cells
+  Outside: 0.000 mm², up to 0.001 mm past the hole
+
+No safe tips were found that leave less uncut.
+
+Sheet for your tips: --tip 8.660254@0
+  Opening: 3 sides of 20.0000 mm
+  Start:   8.6603,0.0000
+  Arc:     to -8.6603,0.0000 radius 17.3205 center 0.0000,-15.0000
+  Arc:     to 8.6603,0.0000 radius 17.3205 center 0.0000,15.0000
+
+$ squarehole out.svg --cells 40 --tip 11.547@0 --play 0.05 --sheet bit.svg
+Guide:   4 sides of 20 mm
+Rotor:   3 corners, 11.547 mm from its center
+Fit:     touches every side and crosses none, within 0.000001 mm
+Play:    0.05 mm at each side
+Center:  wanders up to 1.631 mm from the middle
+Hole:    4 sides of 20 mm
+
+Your tips: --tip 11.547@0
+  Cut:     395.000 mm² (98.75%), 1580 cells
+  Uncut:   5.000 mm² (1.25%), 20 cells
+  Total:   400.000 mm² (100.00%), 1600 cells
+  Outside: 0.000 mm², up to 0.050 mm past the hole
+
+Suggested tips: --tip 11.489@0
+  Cut:     395.000 mm² (98.75%), 1580 cells
+  Uncut:   5.000 mm² (1.25%), 20 cells
+  Total:   400.000 mm² (100.00%), 1600 cells
+  Outside: nothing
+
+Sheet for suggested tips: --tip 11.489@0
+  Opening: 4 sides of 20.1000 mm
+  Start:   11.5470,0.0000
+  Arc:     to -5.7735,10.0000 radius 20.0000 center -5.7735,-10.0000
+  Arc:     to -5.7735,-10.0000 radius 20.0000 center 11.5470,0.0000
+  Arc:     to 11.5470,0.0000 radius 20.0000 center -5.7735,10.0000
+
+$ squarehole out.svg --sides 5 --guide 12 --cells 24 --play 0.1 --sheet bit.svg
+Guide:   5 sides of 12 mm
+Rotor:   4 corners, 8.888 mm from its center
+Fit:     touches every side and crosses none, within 0.000001 mm
+Play:    0.1 mm at each side
+Center:  wanders up to 0.643 mm from the middle
+Hole:    5 sides of 12 mm
+
+Default tips: --tip 8.782@0 --tip 8.782@90 --tip 8.782@180 --tip 8.782@270
+  Cut:     237.751 mm² (96.17%), 502 cells
+  Uncut:   9.472 mm² (3.83%), 20 cells
+  Total:   247.223 mm² (100.00%), 522 cells
+  Outside: nothing
+
+No safe tips were found that leave less uncut.
+
+Sheet for default tips: --tip 8.782@0 --tip 8.782@90 --tip 8.782@180 --tip 8.782@270
+  Opening: 5 sides of 12.1453 mm
+  Start:   8.8878,0.0000
+  Arc:     to 7.2668,3.1815 radius 11.4127 center -1.9663,-3.5267
+  Arc:     to 3.1815,7.2668 radius 18.4661 center -7.6726,-7.6726
+  Arc:     to 0.0000,8.8878 radius 11.4127 center -3.5267,-1.9663
+  Arc:     to -3.1815,7.2668 radius 11.4127 center 3.5267,-1.9663
+  Arc:     to -7.2668,3.1815 radius 18.4661 center 7.6726,-7.6726
+  Arc:     to -8.8878,0.0000 radius 11.4127 center 1.9663,-3.5267
+  Arc:     to -7.2668,-3.1815 radius 11.4127 center 1.9663,3.5267
+  Arc:     to -3.1815,-7.2668 radius 18.4661 center 7.6726,7.6726
+  Arc:     to 0.0000,-8.8878 radius 11.4127 center 3.5267,1.9663
+  Arc:     to 3.1815,-7.2668 radius 11.4127 center -3.5267,1.9663
+  Arc:     to 7.2668,-3.1815 radius 18.4661 center -7.6726,7.6726
+  Arc:     to 8.8878,0.0000 radius 11.4127 center -1.9663,3.5267
