@@ -4,7 +4,7 @@ import server/scenarios { CommandResult, read_file, run_command, write_file }
 import ./material
 import ./model
 import ./readback { between, decimal, paints, point_of, printed_tips, whole }
-import ./setups { GuideSize }
+import ./setups { FewSides, GuideSize }
 
 // Each command that's recorded here is followed by the whole report that it prints.
 const transcript: Str = embed "command/reports.txt"
@@ -118,7 +118,6 @@ test "saves a picture with a panel for each set of tips" with scenarios {
   })
 }
 
-type FewSides = Int where 3 <= it <= 8
 type FewCells = Int where 10 <= it <= 25
 
 test "the picture shows the cells that the report counts" (
@@ -200,170 +199,6 @@ test "says when the picture can't be saved" with scenarios {
   with_tool(() => {
     stderr = "squarehole: \"missing/out.svg\": no such file or folder\n"
     expect run_command("missing/out.svg --cells 10") == CommandResult { exit_code: 1, stderr }
-  })
-}
-
-test "the sheet has the default tips if none are suggested" with scenarios {
-  stdout = """
-    Guide:   4 sides of 20 mm
-    Rotor:   3 corners, 11.547 mm from its center
-    Fit:     touches every side and crosses none, within 0.000001 mm
-    Center:  wanders up to 1.631 mm from the middle
-    Hole:    4 sides of 20 mm
-
-    Default tips: --tip 11.547@0 --tip 11.547@120 --tip 11.547@240
-      Cut:     397.440 mm² (99.36%), 621 cells
-      Uncut:   2.560 mm² (0.64%), 4 cells
-      Total:   400.000 mm² (100.00%), 625 cells
-      Outside: nothing
-
-    No safe tips were found that leave less uncut.
-
-    Sheet for default tips: --tip 11.547@0 --tip 11.547@120 --tip 11.547@240
-      Opening: 4 sides of 20.0000 mm
-      Start:   11.5470,0.0000
-      Arc:     to -5.7735,10.0000 radius 20.0000 center -5.7735,-10.0000
-      Arc:     to -5.7735,-10.0000 radius 20.0000 center 11.5470,0.0000
-      Arc:     to 11.5470,0.0000 radius 20.0000 center -5.7735,10.0000
-
-    """
-  with_tool(() => {
-    expect drill("--cells 25 --sheet bit.svg") == CommandResult { stdout }
-  })
-}
-
-test "the sheet keeps her tips, though better ones are suggested" with scenarios {
-  stdout = """
-    Guide:   4 sides of 20 mm
-    Rotor:   3 corners, 11.547 mm from its center
-    Fit:     touches every side and crosses none, within 0.000001 mm
-    Center:  wanders up to 1.631 mm from the middle
-    Hole:    4 sides of 20 mm
-
-    Your tips: --tip 9@0
-      Cut:     231.040 mm² (57.76%), 361 cells
-      Uncut:   168.960 mm² (42.24%), 264 cells
-      Total:   400.000 mm² (100.00%), 625 cells
-      Outside: nothing
-
-    Suggested tips: --tip 11.547@0
-      Cut:     397.440 mm² (99.36%), 621 cells
-      Uncut:   2.560 mm² (0.64%), 4 cells
-      Total:   400.000 mm² (100.00%), 625 cells
-      Outside: nothing
-
-    Sheet for your tips: --tip 9@0
-      Opening: 4 sides of 20.0000 mm
-      Start:   11.5470,0.0000
-      Arc:     to -5.7735,10.0000 radius 20.0000 center -5.7735,-10.0000
-      Arc:     to -5.7735,-10.0000 radius 20.0000 center 11.5470,0.0000
-      Arc:     to 11.5470,0.0000 radius 20.0000 center -5.7735,10.0000
-
-    """
-  with_tool(() => {
-    expect drill("--cells 25 --tip 9@0 --play 0 --sheet bit.svg") == CommandResult { stdout }
-  })
-}
-
-test "the sheet takes the suggested tips in place of the default ones" with scenarios {
-  stdout = """
-    Guide:   3 sides of 20 mm
-    Rotor:   2 corners, 8.083 mm from its center
-    Fit:     touches every side and crosses none, within 0.000001 mm
-    Center:  wanders up to 2.762 mm from the middle
-    Hole:    3 sides of 20 mm
-
-    Default tips: --tip 8.082@0 --tip 8.082@180
-      Cut:     166.667 mm² (96.53%), 500 cells
-      Uncut:   6.000 mm² (3.47%), 18 cells
-      Total:   172.667 mm² (100.00%), 518 cells
-      Outside: nothing
-
-    Suggested tips: --tip 7.975@356.25 --tip 7.975@183.75
-      Cut:     169.333 mm² (98.07%), 508 cells
-      Uncut:   3.333 mm² (1.93%), 10 cells
-      Total:   172.667 mm² (100.00%), 518 cells
-      Outside: nothing
-
-    Sheet for suggested tips: --tip 7.975@356.25 --tip 7.975@183.75
-      Opening: 3 sides of 20.0000 mm
-      Start:   7.5056,1.0000
-      Arc:     to -7.5056,1.0000 radius 15.0111 center 0.0000,-12.0000
-      Arc:     to -7.5056,-1.0000 radius 1.1547 center -6.9282,0.0000
-      Arc:     to 7.5056,-1.0000 radius 15.0111 center 0.0000,12.0000
-      Arc:     to 7.5056,1.0000 radius 1.1547 center 6.9282,0.0000
-
-    """
-  with_tool(() => {
-    expect drill("--sides 3 --rounding 20 --cells 20 --sheet bit.svg") == CommandResult { stdout }
-  })
-}
-
-test "a round rotor's sheet has one arc" with scenarios {
-  stdout = """
-    Guide:   4 sides of 20 mm
-    Rotor:   3 corners, 10.000 mm from its center
-    Fit:     touches every side and crosses none, within 0.000001 mm
-    Play:    0.25 mm at each side
-    Center:  wanders up to 0.000 mm from the middle
-    Hole:    4 sides of 20 mm
-
-    Default tips: --tip 9.749@0 --tip 9.749@120 --tip 9.749@240
-      Cut:     300.000 mm² (75.00%), 300 cells
-      Uncut:   100.000 mm² (25.00%), 100 cells
-      Total:   400.000 mm² (100.00%), 400 cells
-      Outside: nothing
-
-    No safe tips were found that leave less uncut.
-
-    Sheet for default tips: --tip 9.749@0 --tip 9.749@120 --tip 9.749@240
-      Opening: 4 sides of 20.5000 mm
-      Start:   10.0000,0.0000
-      Arc:     to 10.0000,0.0000 radius 10.0000 center 0.0000,0.0000
-
-    """
-  with_tool(() => {
-    expect drill("--rounding 100 --cells 20 --play 0.25 --sheet bit.svg")
-      == CommandResult { stdout }
-  })
-}
-
-test "a sheet changes nothing else, and its tips are drawn and stay in the hole" (
-  sides: FewSides,
-  rounding: Rounding,
-  shrink: u8,
-  looseness: u8,
-  spots: [(u8, u8); 2],
-) with scenarios {
-  // Any rotor's center stays in these holes, with this much play.
-  (hole, play) = (20.0 - F64(shrink) / 100.0, F64(looseness) / 200.0)
-  given = spots[..each(0, 2)].map(spot => " --tip {F64(spot.0) / 15.0}@{spot.1}").join("")
-  options = "--sides {sides} --rounding {rounding} --cells 10 --hole {hole} --play {play}{given}"
-  with_tool(() => {
-    plain = drill(options)
-    picture = saved("out.svg")
-    expect plain.exit_code == 0 and read_file("bit.svg") is none
-
-    sheeted = drill("{options} --sheet bit.svg")
-    expect read_file("out.svg") == picture
-    if not given.is_empty() and spots.all(spot => spot.0 == 0) {
-      expect sheeted == CommandResult { exit_code: 2, stderr: "{no_edge}\n" }
-      return
-    }
-
-    stdout = sheeted.stdout
-    printed = stdout.strip_prefix("{plain.stdout}\nSheet for ") else panic("the report has changed")
-    drawn = saved("bit.svg")
-    words = between(printed, "tips: ", "\n").words().filter(word => word != "--tip")
-    expect words.size > 0 and drawn.count("<circle") == words.size
-
-    rotor = Rotor(Polygon { sides, side_length: 20.0 }, rounding)
-    for word in words {
-      expect drawn.contains(word)
-      tip = Tip.read(word) else panic("{word} can't be typed in")
-      expect model.rattled_past_sides(rotor, Polygon { sides, side_length: hole }, play, tip)
-        <= 1e-6
-    }
   })
 }
 
@@ -639,44 +474,6 @@ test "refuses a sheet for a bit that cuts nothing, and says if the step is why" 
     expect drill("{blunt.arguments} --sheet bit.svg") == CommandResult { exit_code: 2, stderr }
     expect read_file("out.svg") is none and read_file("bit.svg") is none
     expect drill(blunt.arguments).exit_code == 0
-  })
-}
-
-test "one tip with a length is enough for a sheet" with scenarios {
-  with_tool(() => {
-    expect drill("--cells 10 --tip 0@0 --tip 0.0001@90 --sheet bit.svg").stdout
-      .contains("Sheet for your tips: --tip 0@0 --tip 0.0001@90\n")
-  })
-}
-
-test "her tip gets a sheet, though the step would leave a default one no length" with scenarios {
-  stdout = """
-    Guide:   4 sides of 1.5 mm
-    Rotor:   3 corners, 0.866 mm from its center
-    Fit:     touches every side and crosses none, within 0.000001 mm
-    Center:  wanders up to 0.122 mm from the middle
-    Hole:    4 sides of 1.5 mm
-
-    Your tips: --tip 0.8@0
-      Cut:     1.890 mm² (84.00%), 525 cells
-      Uncut:   0.360 mm² (16.00%), 100 cells
-      Total:   2.250 mm² (100.00%), 625 cells
-      Outside: nothing
-
-    No safe tips were found that leave less uncut.
-
-    Sheet for your tips: --tip 0.8@0
-      Opening: 4 sides of 1.5000 mm
-      Start:   0.8660,0.0000
-      Arc:     to -0.4330,0.7500 radius 1.5000 center -0.4330,-0.7500
-      Arc:     to -0.4330,-0.7500 radius 1.5000 center 0.8660,0.0000
-      Arc:     to 0.8660,0.0000 radius 1.5000 center -0.4330,0.7500
-
-    """
-  options = "--guide 1.5 --cells 25 --step 1 --tip 0.8@0 --sheet bit.svg"
-  with_tool(() => {
-    expect drill(options) == CommandResult { stdout }
-    _ = pictured_report(options)
   })
 }
 

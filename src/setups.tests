@@ -4,6 +4,7 @@ import ./job { Job, Play }
 import ./rotor { Rotor, Rounding }
 import ./tip { Tip }
 
+pub type FewSides = Int where 3 <= it <= 8
 pub type FewCells = Int where 10 <= it <= 13
 
 pub table GuideSize | side_length: F64 {

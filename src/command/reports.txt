@@ -322,3 +322,121 @@ Sheet for default tips: --tip 8.782@0 --tip 8.782@90 --tip 8.782@180 --tip 8.782
   Arc:     to 3.1815,-7.2668 radius 11.4127 center -3.5267,1.9663
   Arc:     to 7.2668,-3.1815 radius 18.4661 center -7.6726,7.6726
   Arc:     to 8.8878,0.0000 radius 11.4127 center -1.9663,3.5267
+
+$ squarehole out.svg --cells 25 --sheet bit.svg
+Guide:   4 sides of 20 mm
+Rotor:   3 corners, 11.547 mm from its center
+Fit:     touches every side and crosses none, within 0.000001 mm
+Center:  wanders up to 1.631 mm from the middle
+Hole:    4 sides of 20 mm
+
+Default tips: --tip 11.547@0 --tip 11.547@120 --tip 11.547@240
+  Cut:     397.440 mm² (99.36%), 621 cells
+  Uncut:   2.560 mm² (0.64%), 4 cells
+  Total:   400.000 mm² (100.00%), 625 cells
+  Outside: nothing
+
+No safe tips were found that leave less uncut.
+
+Sheet for default tips: --tip 11.547@0 --tip 11.547@120 --tip 11.547@240
+  Opening: 4 sides of 20.0000 mm
+  Start:   11.5470,0.0000
+  Arc:     to -5.7735,10.0000 radius 20.0000 center -5.7735,-10.0000
+  Arc:     to -5.7735,-10.0000 radius 20.0000 center 11.5470,0.0000
+  Arc:     to 11.5470,0.0000 radius 20.0000 center -5.7735,10.0000
+
+$ squarehole out.svg --sides 3 --rounding 20 --cells 20 --sheet bit.svg
+Guide:   3 sides of 20 mm
+Rotor:   2 corners, 8.083 mm from its center
+Fit:     touches every side and crosses none, within 0.000001 mm
+Center:  wanders up to 2.762 mm from the middle
+Hole:    3 sides of 20 mm
+
+Default tips: --tip 8.082@0 --tip 8.082@180
+  Cut:     166.667 mm² (96.53%), 500 cells
+  Uncut:   6.000 mm² (3.47%), 18 cells
+  Total:   172.667 mm² (100.00%), 518 cells
+  Outside: nothing
+
+Suggested tips: --tip 7.975@356.25 --tip 7.975@183.75
+  Cut:     169.333 mm² (98.07%), 508 cells
+  Uncut:   3.333 mm² (1.93%), 10 cells
+  Total:   172.667 mm² (100.00%), 518 cells
+  Outside: nothing
+
+Sheet for suggested tips: --tip 7.975@356.25 --tip 7.975@183.75
+  Opening: 3 sides of 20.0000 mm
+  Start:   7.5056,1.0000
+  Arc:     to -7.5056,1.0000 radius 15.0111 center 0.0000,-12.0000
+  Arc:     to -7.5056,-1.0000 radius 1.1547 center -6.9282,0.0000
+  Arc:     to 7.5056,-1.0000 radius 15.0111 center 0.0000,12.0000
+  Arc:     to 7.5056,1.0000 radius 1.1547 center 6.9282,0.0000
+
+$ squarehole out.svg --cells 25 --tip 9@0 --play 0 --sheet bit.svg
+Guide:   4 sides of 20 mm
+Rotor:   3 corners, 11.547 mm from its center
+Fit:     touches every side and crosses none, within 0.000001 mm
+Center:  wanders up to 1.631 mm from the middle
+Hole:    4 sides of 20 mm
+
+Your tips: --tip 9@0
+  Cut:     231.040 mm² (57.76%), 361 cells
+  Uncut:   168.960 mm² (42.24%), 264 cells
+  Total:   400.000 mm² (100.00%), 625 cells
+  Outside: nothing
+
+Suggested tips: --tip 11.547@0
+  Cut:     397.440 mm² (99.36%), 621 cells
+  Uncut:   2.560 mm² (0.64%), 4 cells
+  Total:   400.000 mm² (100.00%), 625 cells
+  Outside: nothing
+
+Sheet for your tips: --tip 9@0
+  Opening: 4 sides of 20.0000 mm
+  Start:   11.5470,0.0000
+  Arc:     to -5.7735,10.0000 radius 20.0000 center -5.7735,-10.0000
+  Arc:     to -5.7735,-10.0000 radius 20.0000 center 11.5470,0.0000
+  Arc:     to 11.5470,0.0000 radius 20.0000 center -5.7735,10.0000
+
+$ squarehole out.svg --guide 1.5 --cells 25 --step 1 --tip 0.8@0 --sheet bit.svg
+Guide:   4 sides of 1.5 mm
+Rotor:   3 corners, 0.866 mm from its center
+Fit:     touches every side and crosses none, within 0.000001 mm
+Center:  wanders up to 0.122 mm from the middle
+Hole:    4 sides of 1.5 mm
+
+Your tips: --tip 0.8@0
+  Cut:     1.890 mm² (84.00%), 525 cells
+  Uncut:   0.360 mm² (16.00%), 100 cells
+  Total:   2.250 mm² (100.00%), 625 cells
+  Outside: nothing
+
+No safe tips were found that leave less uncut.
+
+Sheet for your tips: --tip 0.8@0
+  Opening: 4 sides of 1.5000 mm
+  Start:   0.8660,0.0000
+  Arc:     to -0.4330,0.7500 radius 1.5000 center -0.4330,-0.7500
+  Arc:     to -0.4330,-0.7500 radius 1.5000 center 0.8660,0.0000
+  Arc:     to 0.8660,0.0000 radius 1.5000 center -0.4330,0.7500
+
+$ squarehole out.svg --rounding 100 --cells 20 --play 0.25 --sheet bit.svg
+Guide:   4 sides of 20 mm
+Rotor:   3 corners, 10.000 mm from its center
+Fit:     touches every side and crosses none, within 0.000001 mm
+Play:    0.25 mm at each side
+Center:  wanders up to 0.000 mm from the middle
+Hole:    4 sides of 20 mm
+
+Default tips: --tip 9.749@0 --tip 9.749@120 --tip 9.749@240
+  Cut:     300.000 mm² (75.00%), 300 cells
+  Uncut:   100.000 mm² (25.00%), 100 cells
+  Total:   400.000 mm² (100.00%), 400 cells
+  Outside: nothing
+
+No safe tips were found that leave less uncut.
+
+Sheet for default tips: --tip 9.749@0 --tip 9.749@120 --tip 9.749@240
+  Opening: 4 sides of 20.5000 mm
+  Start:   10.0000,0.0000
+  Arc:     to 10.0000,0.0000 radius 10.0000 center 0.0000,0.0000
