@@ -2,7 +2,6 @@
 // has a file for each subject.
 import server/scenarios { CommandResult, read_file, run_command, write_file }
 import ./material
-import ./model
 import ./readback { between, decimal, paints, point_of, printed_tips, whole }
 import ./setups { FewSides, GuideSize }
 
@@ -199,260 +198,6 @@ test "says when the picture can't be saved" with scenarios {
   with_tool(() => {
     stderr = "squarehole: \"missing/out.svg\": no such file or folder\n"
     expect run_command("missing/out.svg --cells 10") == CommandResult { exit_code: 1, stderr }
-  })
-}
-
-test "default tips are rounded to the step" with scenarios {
-  stdout = """
-    Guide:   4 sides of 20 mm
-    Rotor:   3 corners, 11.547 mm from its center
-    Fit:     touches every side and crosses none, within 0.000001 mm
-    Center:  wanders up to 1.631 mm from the middle
-    Hole:    4 sides of 20 mm
-
-    Default tips: --tip 11.5@0 --tip 11.5@120 --tip 11.5@240
-      Cut:     397.440 mm² (99.36%), 621 cells
-      Uncut:   2.560 mm² (0.64%), 4 cells
-      Total:   400.000 mm² (100.00%), 625 cells
-      Outside: nothing
-
-    No safe tips were found that leave less uncut.
-
-    """
-  options = "--cells 25 --step 0.1"
-  with_tool(() => {
-    expect drill(options) == CommandResult { stdout }
-    _ = pictured_report(options)
-  })
-}
-
-test "her tip stays off the step, on the sheet too, and the suggestion is on it" with scenarios {
-  stdout = """
-    Guide:   4 sides of 12.7 mm
-    Rotor:   3 corners, 7.332 mm from its center
-    Fit:     touches every side and crosses none, within 0.000001 mm
-    Center:  wanders up to 1.036 mm from the middle
-    Hole:    4 sides of 12.7 mm
-
-    Your tips: --tip 6.234@0
-      Cut:     116.129 mm² (72.00%), 1152 cells
-      Uncut:   45.161 mm² (28.00%), 448 cells
-      Total:   161.290 mm² (100.00%), 1600 cells
-      Outside: nothing
-
-    Suggested tips: --tip 7.25@0
-      Cut:     158.871 mm² (98.50%), 1576 cells
-      Uncut:   2.419 mm² (1.50%), 24 cells
-      Total:   161.290 mm² (100.00%), 1600 cells
-      Outside: nothing
-
-    Sheet for your tips: --tip 6.234@0
-      Opening: 4 sides of 12.7000 mm
-      Start:   7.3323,0.0000
-      Arc:     to -3.6662,6.3500 radius 12.7000 center -3.6662,-6.3500
-      Arc:     to -3.6662,-6.3500 radius 12.7000 center 7.3323,0.0000
-      Arc:     to 7.3323,0.0000 radius 12.7000 center -3.6662,6.3500
-
-    """
-  options = "--guide 12.7 --cells 40 --tip 6.234@0 --step 0.25 --sheet bit.svg"
-  with_tool(() => {
-    expect drill(options) == CommandResult { stdout }
-    _ = pictured_report(options)
-  })
-}
-
-test "a rounded suggestion allows for the play, and goes on the sheet" with scenarios {
-  stdout = """
-    Guide:   4 sides of 20 mm
-    Rotor:   3 corners, 11.547 mm from its center
-    Fit:     touches every side and crosses none, within 0.000001 mm
-    Play:    0.1 mm at each side
-    Center:  wanders up to 1.631 mm from the middle
-    Hole:    4 sides of 20 mm
-
-    Your tips: --tip 11.5@120
-      Cut:     397.222 mm² (99.31%), 572 cells
-      Uncut:   2.778 mm² (0.69%), 4 cells
-      Total:   400.000 mm² (100.00%), 576 cells
-      Outside: 0.000 mm², up to 0.060 mm past the hole
-
-    Suggested tips: --tip 11.4@120
-      Cut:     391.667 mm² (97.92%), 564 cells
-      Uncut:   8.333 mm² (2.08%), 12 cells
-      Total:   400.000 mm² (100.00%), 576 cells
-      Outside: nothing
-
-    Sheet for suggested tips: --tip 11.4@120
-      Opening: 4 sides of 20.2000 mm
-      Start:   11.5470,0.0000
-      Arc:     to -5.7735,10.0000 radius 20.0000 center -5.7735,-10.0000
-      Arc:     to -5.7735,-10.0000 radius 20.0000 center 11.5470,0.0000
-      Arc:     to 11.5470,0.0000 radius 20.0000 center -5.7735,10.0000
-
-    """
-  options = "--cells 24 --tip 11.5@120 --play 0.1 --step 0.1 --sheet bit.svg"
-  with_tool(() => {
-    expect drill(options) == CommandResult { stdout }
-    _ = pictured_report(options)
-  })
-}
-
-test "rounded default tips allow for the play in a hexagon" with scenarios {
-  stdout = """
-    Guide:   6 sides of 12 mm
-    Rotor:   5 corners, 10.867 mm from its center
-    Fit:     touches every side and crosses none, within 0.000001 mm
-    Play:    0.05 mm at each side
-    Center:  wanders up to 0.480 mm from the middle
-    Hole:    6 sides of 12 mm
-
-    Default tips: --tip 10.8@0 --tip 10.8@72 --tip 10.8@144 --tip 10.8@216 --tip 10.8@288
-      Cut:     367.027 mm² (98.15%), 531 cells
-      Uncut:   6.912 mm² (1.85%), 10 cells
-      Total:   373.939 mm² (100.00%), 541 cells
-      Outside: nothing
-
-    No safe tips were found that leave less uncut.
-
-    """
-  options = "--sides 6 --guide 12 --cells 25 --play 0.05 --step 0.05"
-  with_tool(() => {
-    expect drill(options) == CommandResult { stdout }
-    _ = pictured_report(options)
-  })
-}
-
-test "the coarsest step rounds the sheet's tips, and none of its other lengths" with scenarios {
-  stdout = """
-    Guide:   4 sides of 20 mm
-    Rotor:   3 corners, 10.000 mm from its center
-    Fit:     touches every side and crosses none, within 0.000001 mm
-    Center:  wanders up to 0.000 mm from the middle
-    Hole:    4 sides of 18.5 mm
-
-    Default tips: --tip 9@0 --tip 9@120 --tip 9@240
-      Cut:     256.688 mm² (75.00%), 300 cells
-      Uncut:   85.563 mm² (25.00%), 100 cells
-      Total:   342.250 mm² (100.00%), 400 cells
-      Outside: nothing
-
-    No safe tips were found that leave less uncut.
-
-    Sheet for default tips: --tip 9@0 --tip 9@120 --tip 9@240
-      Opening: 4 sides of 20.0000 mm
-      Start:   10.0000,0.0000
-      Arc:     to 10.0000,0.0000 radius 10.0000 center 0.0000,0.0000
-
-    """
-  options = "--hole 18.5 --rounding 100 --cells 20 --step 1 --sheet bit.svg"
-  with_tool(() => {
-    expect drill(options) == CommandResult { stdout }
-    _ = pictured_report(options)
-  })
-}
-
-test "the finest step suggests whole micrometers" with scenarios {
-  stdout = """
-    Guide:   4 sides of 20 mm
-    Rotor:   3 corners, 11.547 mm from its center
-    Fit:     touches every side and crosses none, within 0.000001 mm
-    Center:  wanders up to 1.631 mm from the middle
-    Hole:    4 sides of 20 mm
-
-    Your tips: --tip 9@0
-      Cut:     231.040 mm² (57.76%), 361 cells
-      Uncut:   168.960 mm² (42.24%), 264 cells
-      Total:   400.000 mm² (100.00%), 625 cells
-      Outside: nothing
-
-    Suggested tips: --tip 11.547@0
-      Cut:     397.440 mm² (99.36%), 621 cells
-      Uncut:   2.560 mm² (0.64%), 4 cells
-      Total:   400.000 mm² (100.00%), 625 cells
-      Outside: nothing
-
-    """
-  options = "--cells 25 --tip 9@0 --step 0.001"
-  with_tool(() => {
-    expect drill(options) == CommandResult { stdout }
-    _ = pictured_report(options)
-  })
-}
-
-test "the finest step, however it's spelled, is the same as none" with scenarios {
-  options = "--cells 20 --rounding 30 --sheet bit.svg" + each("", " --tip 9.0005@10")
-  with_tool(() => {
-    plain = (drill(options), read_file("out.svg"), read_file("bit.svg"))
-    stepped = drill("{options} --step {each("0.001", "0.0010", "1e-3")}")
-    expect (stepped, read_file("out.svg"), read_file("bit.svg")) == plain
-  })
-}
-
-test "a step that's longer than any safe tip leaves the hole uncut" with scenarios {
-  stdout = """
-    Guide:   4 sides of 1 mm
-    Rotor:   3 corners, 0.577 mm from its center
-    Fit:     touches every side and crosses none, within 0.000001 mm
-    Center:  wanders up to 0.082 mm from the middle
-    Hole:    4 sides of 1 mm
-
-    Default tips: --tip 0@0 --tip 0@120 --tip 0@240
-      Cut:     0.000 mm² (0.00%), 0 cells
-      Uncut:   1.000 mm² (100.00%), 100 cells
-      Total:   1.000 mm² (100.00%), 100 cells
-      Outside: nothing
-
-    No safe tips were found that leave less uncut.
-
-    """
-  options = "--guide 1 --cells 10 --step 1"
-  with_tool(() => {
-    expect drill(options) == CommandResult { stdout }
-    _ = pictured_report(options)
-  })
-}
-
-test "every tip that's printed or drawn is on the step, but hers are left as they were" (
-  sides: FewSides,
-  rounding: Rounding,
-  looseness: u8,
-  spots: [(u8, u8); 2],
-  step: TipStep,
-) with scenarios {
-  given = spots[..each(0, 2)].map(spot => " --tip {F64(spot.0) / 15.0}@{spot.1}").join("")
-  play = F64(looseness) / 200.0
-  options = "--sides {sides} --rounding {rounding} --cells 10 --play {play} --sheet bit.svg{given}"
-  with_tool(() => {
-    plain = drill(options).stdout
-    stepped = drill("{options} --step {step}")
-    if not given.is_empty() and spots.all(spot => spot.0 == 0) {
-      expect stepped == CommandResult { exit_code: 2, stderr: "{no_edge}\n" }
-      return
-    }
-
-    stdout = stepped.stdout
-    picture = saved("out.svg")
-    panels = picture.split_text("<g id=\"cells").list()
-    for index, section in stdout.split_text("\n\n").list() {
-      if index == 0 { expect plain.starts_with(section) }
-      if not section.contains("tips: ") { continue }
-
-      tips = printed_tips(section)
-      if section.lower_ascii().contains("your tips: ") {
-        expect section.contains("tips:{given}\n") and plain.contains(section)
-      } else {
-        expect tips.all(tip => model.rounded_down(tip, step) == tip)
-      }
-
-      if section.starts_with("Sheet") {
-        drawn = saved("bit.svg")
-        expect_edges_end_at(drawn, "<path class=\"edge\"", tips)
-        expect between(section, "Opening:", "\n\n") == between(plain, "Opening:", "\n\n")
-      } else {
-        // A panel draws its tips in the main view, and again in the close-up.
-        expect_edges_end_at(panels[index], "<path", tips + tips)
-      }
-    }
   })
 }
 

@@ -440,3 +440,122 @@ Sheet for default tips: --tip 9.749@0 --tip 9.749@120 --tip 9.749@240
   Opening: 4 sides of 20.5000 mm
   Start:   10.0000,0.0000
   Arc:     to 10.0000,0.0000 radius 10.0000 center 0.0000,0.0000
+
+$ squarehole out.svg --cells 25 --step 0.1
+Guide:   4 sides of 20 mm
+Rotor:   3 corners, 11.547 mm from its center
+Fit:     touches every side and crosses none, within 0.000001 mm
+Center:  wanders up to 1.631 mm from the middle
+Hole:    4 sides of 20 mm
+
+Default tips: --tip 11.5@0 --tip 11.5@120 --tip 11.5@240
+  Cut:     397.440 mm² (99.36%), 621 cells
+  Uncut:   2.560 mm² (0.64%), 4 cells
+  Total:   400.000 mm² (100.00%), 625 cells
+  Outside: nothing
+
+No safe tips were found that leave less uncut.
+
+$ squarehole out.svg --sides 6 --guide 12 --cells 25 --play 0.05 --step 0.05
+Guide:   6 sides of 12 mm
+Rotor:   5 corners, 10.867 mm from its center
+Fit:     touches every side and crosses none, within 0.000001 mm
+Play:    0.05 mm at each side
+Center:  wanders up to 0.480 mm from the middle
+Hole:    6 sides of 12 mm
+
+Default tips: --tip 10.8@0 --tip 10.8@72 --tip 10.8@144 --tip 10.8@216 --tip 10.8@288
+  Cut:     367.027 mm² (98.15%), 531 cells
+  Uncut:   6.912 mm² (1.85%), 10 cells
+  Total:   373.939 mm² (100.00%), 541 cells
+  Outside: nothing
+
+No safe tips were found that leave less uncut.
+
+$ squarehole out.svg --guide 12.7 --cells 40 --tip 6.234@0 --step 0.25 --sheet bit.svg
+Guide:   4 sides of 12.7 mm
+Rotor:   3 corners, 7.332 mm from its center
+Fit:     touches every side and crosses none, within 0.000001 mm
+Center:  wanders up to 1.036 mm from the middle
+Hole:    4 sides of 12.7 mm
+
+Your tips: --tip 6.234@0
+  Cut:     116.129 mm² (72.00%), 1152 cells
+  Uncut:   45.161 mm² (28.00%), 448 cells
+  Total:   161.290 mm² (100.00%), 1600 cells
+  Outside: nothing
+
+Suggested tips: --tip 7.25@0
+  Cut:     158.871 mm² (98.50%), 1576 cells
+  Uncut:   2.419 mm² (1.50%), 24 cells
+  Total:   161.290 mm² (100.00%), 1600 cells
+  Outside: nothing
+
+Sheet for your tips: --tip 6.234@0
+  Opening: 4 sides of 12.7000 mm
+  Start:   7.3323,0.0000
+  Arc:     to -3.6662,6.3500 radius 12.7000 center -3.6662,-6.3500
+  Arc:     to -3.6662,-6.3500 radius 12.7000 center 7.3323,0.0000
+  Arc:     to 7.3323,0.0000 radius 12.7000 center -3.6662,6.3500
+
+$ squarehole out.svg --cells 24 --tip 11.5@120 --play 0.1 --step 0.1 --sheet bit.svg
+Guide:   4 sides of 20 mm
+Rotor:   3 corners, 11.547 mm from its center
+Fit:     touches every side and crosses none, within 0.000001 mm
+Play:    0.1 mm at each side
+Center:  wanders up to 1.631 mm from the middle
+Hole:    4 sides of 20 mm
+
+Your tips: --tip 11.5@120
+  Cut:     397.222 mm² (99.31%), 572 cells
+  Uncut:   2.778 mm² (0.69%), 4 cells
+  Total:   400.000 mm² (100.00%), 576 cells
+  Outside: 0.000 mm², up to 0.060 mm past the hole
+
+Suggested tips: --tip 11.4@120
+  Cut:     391.667 mm² (97.92%), 564 cells
+  Uncut:   8.333 mm² (2.08%), 12 cells
+  Total:   400.000 mm² (100.00%), 576 cells
+  Outside: nothing
+
+Sheet for suggested tips: --tip 11.4@120
+  Opening: 4 sides of 20.2000 mm
+  Start:   11.5470,0.0000
+  Arc:     to -5.7735,10.0000 radius 20.0000 center -5.7735,-10.0000
+  Arc:     to -5.7735,-10.0000 radius 20.0000 center 11.5470,0.0000
+  Arc:     to 11.5470,0.0000 radius 20.0000 center -5.7735,10.0000
+
+$ squarehole out.svg --hole 18.5 --rounding 100 --cells 20 --step 1 --sheet bit.svg
+Guide:   4 sides of 20 mm
+Rotor:   3 corners, 10.000 mm from its center
+Fit:     touches every side and crosses none, within 0.000001 mm
+Center:  wanders up to 0.000 mm from the middle
+Hole:    4 sides of 18.5 mm
+
+Default tips: --tip 9@0 --tip 9@120 --tip 9@240
+  Cut:     256.688 mm² (75.00%), 300 cells
+  Uncut:   85.563 mm² (25.00%), 100 cells
+  Total:   342.250 mm² (100.00%), 400 cells
+  Outside: nothing
+
+No safe tips were found that leave less uncut.
+
+Sheet for default tips: --tip 9@0 --tip 9@120 --tip 9@240
+  Opening: 4 sides of 20.0000 mm
+  Start:   10.0000,0.0000
+  Arc:     to 10.0000,0.0000 radius 10.0000 center 0.0000,0.0000
+
+$ squarehole out.svg --guide 1 --cells 10 --step 1
+Guide:   4 sides of 1 mm
+Rotor:   3 corners, 0.577 mm from its center
+Fit:     touches every side and crosses none, within 0.000001 mm
+Center:  wanders up to 0.082 mm from the middle
+Hole:    4 sides of 1 mm
+
+Default tips: --tip 0@0 --tip 0@120 --tip 0@240
+  Cut:     0.000 mm² (0.00%), 0 cells
+  Uncut:   1.000 mm² (100.00%), 100 cells
+  Total:   1.000 mm² (100.00%), 100 cells
+  Outside: nothing
+
+No safe tips were found that leave less uncut.
