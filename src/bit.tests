@@ -14,7 +14,7 @@ fn bit_for(job: Job, source: Source, tips: [Tip]) -> Bit {
   choose(job, first, search.suggest(job, first))
 }
 
-test "her tips stay, though others would cut more" {
+test "her tips are the ones to make, though others would cut more" {
   tips = on_corner(each(0.0, 9.0, 11.489))
   expect bit_for(square_job(0, 0.05), :given, tips) == Bit { source: :given, tips }
 }
@@ -31,7 +31,7 @@ test "a tip that only grazes the hole gives way just if it removes a cell outsid
     == if cells == 35 { Source.suggested } else { Source.given }
 }
 
-test "the default tips stay unless some are suggested" {
+test "the default tips are the ones to make, unless some are suggested" {
   sharp = square_job(0, 0.0)
   tips = sharp.default_tips()
   expect bit_for(sharp, :default, tips) == Bit { source: :default, tips }

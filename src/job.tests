@@ -171,7 +171,7 @@ test "a cell is gone by the time that an edge has been over it" (
   }
 }
 
-test "so it is in a smaller hole, whichever of several tips has been over it" (
+test "in a smaller hole, a cell is gone by the time that any of several edges has been over it" (
   setup: Setup,
   others: Spots,
   cell: u16,

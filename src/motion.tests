@@ -48,7 +48,11 @@ test "every guide has a snug turn, even the largest" {
   expect (poses[0].center - poses[steps_per_turn].center).length() <= tolerance
 }
 
-test "so does any size, with any rounding" (sides: Sides, rounding: Rounding, micrometers: u32) {
+test "a guide of any size has a snug turn, with any rounding" (
+  sides: Sides,
+  rounding: Rounding,
+  micrometers: u32,
+) {
   side_length = 10_000.0 - F64(micrometers % 9_999_001) / 1000.0
   expect fits_all_round(Rotor.new(Polygon { sides, side_length }, rounding))
 }

@@ -128,7 +128,7 @@ test "the depth is the farthest that any tip gets from the hole, as the rotor ra
 }
 
 // The corners matter most with few sides, and for a tip that's near a corner of the rotor.
-test "so it is for a tip that follows the guide into its corners" {
+test "the printed depth is right for a tip that follows the guide into its corners" {
   guide = Polygon { sides: each(3..=7), side_length: each(20.0, 10_000.0) }
   job = Job(Rotor(guide, each(0, 30)), guide.side_length * each(1.0, 0.7), 10, each(0.0, 0.3))
   expect_depth_is_true(job, [Tip { distance: job.rotor.extent(0.0), degrees: each(0.0, 3.0) }])

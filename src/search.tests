@@ -198,7 +198,7 @@ test "no two suggested tips share an angle, however hers are spelled, and no cut
   expect found.plate.tally().uncut <= job.drill(all_resized).tally().uncut
 }
 
-test "nor do any two of the default tips" {
+test "no two default tips share an angle" {
   tips = job_for(each(3..=64), 0, 20.0).default_tips()
   expect Set.of(tips.map(tip => exact_angle(tip))).size == tips.size
 }

@@ -20,7 +20,7 @@ test "an edge that slides sideways cuts a rectangle" {
   expect cells_cut(1, 0.0, moment => upright(moment, 4.0 * moment, 0.0)) == 6
 }
 
-test "so does a level one" {
+test "a level edge that slides upward cuts a rectangle" {
   along = vec2(each(1.0, -1.0), 0.0)
   expect cells_cut(1, 0.0, moment => Edge {
     moment,

@@ -153,7 +153,7 @@ test "nothing runs off the page or into anything else" (setup: Setup, looseness:
   _ = expect_laid_out(draw(job, usual_bit(job)))
 }
 
-test "nor with the most tips, the longest numbers, or the smallest and largest guides" {
+test "the page holds the most tips, the longest numbers, and the smallest and largest guides" {
   job = job_for(each(3, 4, 64), each(1.0, 10_000.0), each(0, 100), each(0.0, 0.1, 1e-300))
   odd = Tip { distance: 0.0000012345678901234567, degrees: -0.0000012345678901234567 }
   _ = expect_laid_out(draw(job, Bit {

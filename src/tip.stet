@@ -63,13 +63,13 @@ test "a tip on a step is printed with just the digits of that multiple" (step: T
   expect "{Tip.at_steps(n, step, 7.25)}" == "{exact}@7.25"
 }
 
-test "a tip reads back as it's printed" (micrometers: u32, millidegrees: u32) {
+test "a tip in whole micrometers reads back as it's printed" (micrometers: u32, millidegrees: u32) {
   tip = Tip { distance: F64(micrometers) / 1000.0, degrees: F64(millidegrees % 360_000) / 1000.0 }
   expect Tip.read("{tip}") == tip
 }
 
 // A suggestion may keep the machinist's own angle, which can have any digits at all.
-test "so does any tip that can be typed" (distance: F64, degrees: F64) {
+test "any tip that can be typed reads back as it's printed" (distance: F64, degrees: F64) {
   tip = Tip { distance: distance.abs(), degrees: each(degrees % 360.0, 1.0 / degrees % 360.0) }
   if tip.distance.is_finite() and tip.degrees.is_finite() { expect Tip.read("{tip}") == tip }
 }
