@@ -1,6 +1,7 @@
 // A rotor that's set up to drill a hole.
 import vectors { vec2 }
 import ./geometry { Point, Polygon, direction }
+import ./limits { holds_center }
 import ./motion { Pace, Pose }
 import ./plate { Plate, Resolution, only_loses_cells }
 import ./rotor { Rotor }
@@ -27,9 +28,8 @@ pub type Job {
   // The rotor's center stays in the hole as it rattles, so there's a safe tip at every angle.
   claim overcut_at(@rotor, @hole, vec2(0.0, 0.0)) + @play <= -motion.tolerance
 
-// The rotor's center could leave the hole, and take every cutting edge with it. Any side longer
-// than `shortest_side` would do. So would any play less than `most_play`, if that's positive.
-pub data HoleTooSmall { shortest_side: F64, most_play: F64 }
+// The rotor's center could leave the hole. limits.stet says what hole or play would do.
+pub data HoleTooSmall {}
 
 // `hole_side` is the length of a side of the hole, which has the guide's shape and center.
 pub fn Job.new(take rotor: Rotor, hole_side: F64, resolution: Resolution, play: Play = 0.0) -> Job {
@@ -38,37 +38,16 @@ pub fn Job.new(take rotor: Rotor, hole_side: F64, resolution: Resolution, play: 
 
   poses = motion.solve_turn(rotor)
   hole = Polygon { sides: rotor.guide.sides, side_length: hole_side }
-  if not holds_center(rotor, hole_side, play) {
-    overcut = center_overcut(rotor, hole_side)
-    needed_inradius = hole.inradius() + overcut + play + motion.tolerance
-    fail HoleTooSmall {
-      shortest_side: hole_side * needed_inradius / hole.inradius(),
-      most_play: most_play(rotor, hole_side),
-    }
-  }
+  if not holds_center(rotor, hole_side, play) { fail HoleTooSmall {} }
 
   pace = Pace(rotor)
   Job { rotor, poses, pace, hole, resolution, play }
 }
 
-// Whether the rotor's center stays in a hole of this size as it rattles.
-pub fn holds_center(rotor: Rotor, hole_side: F64, play: F64) -> Bool {
-  center_overcut(rotor, hole_side) + play <= -motion.tolerance
-}
-
-// The play that takes the center right up to that limit, which is negative if it's past it anyway.
-pub fn most_play(rotor: Rotor, hole_side: F64) -> F64 {
-  -center_overcut(rotor, hole_side) - motion.tolerance
-}
-
-fn center_overcut(rotor: Rotor, hole_side: F64) -> F64 {
-  overcut_at(rotor, Polygon { ..rotor.guide, side_length: hole_side }, vec2(0.0, 0.0))
-}
-
 // The opening to make, which is the guide with the play.
 pub fn Job.opening(self) -> Polygon { @rotor.guide.grown(@play) }
 
-fn overcut_at(rotor: Rotor, hole: Polygon, point: Point) -> F64 {
+pub fn overcut_at(rotor: Rotor, hole: Polygon, point: Point) -> F64 {
   rotor.distance_outside(point) + rotor.guide.inradius() - hole.inradius()
 }
 

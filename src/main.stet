@@ -5,7 +5,8 @@ import system
 import ./bit { Bit }
 import ./findings { Findings }
 import ./geometry { Polygon, Sides }
-import ./job { HoleTooSmall, Job, Play, holds_center, most_play }
+import ./job { HoleTooSmall, Job, Play }
+import ./limits
 import ./picture
 import ./plate { Resolution }
 import ./report
@@ -51,46 +52,9 @@ fn plan_job(options: Options) -> Job {
   }
 
   rotor = Rotor(Polygon { sides: options.sides, side_length: options.guide }, options.rounding)
-  Job(rotor, hole_side, options.cells, options.play) catch e {
-    fail Refusal { message: advice(rotor, hole_side, options.play, e) }
+  Job(rotor, hole_side, options.cells, options.play) catch HoleTooSmall {} {
+    fail Refusal { message: limits.advice(rotor, hole_side, options.play) }
   }
-}
-
-// Says what would keep the rotor's center in the hole.
-fn advice(rotor: Rotor, hole_side: F64, play: Play, problem: HoleTooSmall) -> Text {
-  if play > 0.0 and problem.most_play > 0.0 {
-    most = advised_play(rotor, hole_side)
-    return "--play must be at most {most} mm, or it could carry the rotor's center out of the hole"
-  }
-
-  shortest = advised_hole(rotor, play, problem)
-  largest = rotor.guide.side_length
-  if shortest > largest {
-    both = "--hole {largest} --play {advised_play(rotor, largest)}"
-    return "--hole and --play must both change, or the rotor's center would wander out of the hole: try {both}"
-  }
-
-  condition = if play > 0.0 { " with this --play" } else { "" }
-  "--hole must be at least {shortest} mm{condition}, or the rotor's center would wander out of it"
-}
-
-// The most play for this hole, in whole micrometers. A limit that's within rounding of a whole one
-// may itself be refused, so this tries it.
-fn advised_play(rotor: Rotor, hole_side: F64) -> F64 {
-  claim holds_center(rotor, hole_side, result)
-
-  var micrometers = (most_play(rotor, hole_side) * 1000.0).floor()
-  while not holds_center(rotor, hole_side, micrometers / 1000.0) { micrometers -= 1.0 }
-  micrometers / 1000.0
-}
-
-// The smallest hole for this play, likewise.
-fn advised_hole(rotor: Rotor, play: Play, problem: HoleTooSmall) -> F64 {
-  claim holds_center(rotor, result, play)
-
-  var micrometers = (problem.shortest_side * 1000.0).ceil()
-  while not holds_center(rotor, micrometers / 1000.0, play) { micrometers += 1.0 }
-  micrometers / 1000.0
 }
 
 // The plate grows to cover the tips, so they need a limit. One this long is never in the hole.

@@ -1,6 +1,7 @@
 // Drawn jobs and tips, over all the guides and holes that the command takes.
 import ./geometry { Polygon, Sides }
 import ./job { Job, Play }
+import ./limits
 import ./rotor { Rotor, Rounding }
 import ./tip { Tip }
 
@@ -23,8 +24,7 @@ pub fn Setup.rotor(self) -> Rotor {
 
 pub fn Setup.job(self) -> Job {
   rotor = @rotor()
-  var smallest = 1.0
-  _ = Job(rotor, smallest, @cells) catch e { smallest = e.shortest_side + 0.000001 }
+  smallest = max(1.0, limits.smallest_hole(rotor, 1.0, 0.0) + 0.000001)
   guide = @size.side_length
   Job(rotor, guide * (smallest / guide).pow(F64(@shrink) / 255.0), @cells) catch _ {
     panic("a hole that's larger than the shortest is refused")
@@ -34,8 +34,7 @@ pub fn Setup.job(self) -> Job {
 // As `looseness` grows, the play goes from none up to the most that's accepted.
 pub fn Setup.loose_job(self, looseness: u8) -> Job {
   hole_side = @job().hole.side_length
-  var most = 10.0
-  _ = Job(@rotor(), hole_side, @cells, most) catch e { most = 0.999999 * e.most_play }
+  most = min(10.0, 0.999999 * limits.most_play(@rotor(), hole_side))
   play = Play.of(most * F64(looseness) / 255.0) else panic("an accepted hole has no room at all")
   Job(@rotor(), hole_side, @cells, play) catch _ { panic("less than the most play is refused") }
 }

@@ -1,7 +1,7 @@
 // Which commands are refused, and what their messages advise.
 import server/scenarios { CommandResult, read_file, write_file }
 import ../geometry { Polygon }
-import ../job { Job }
+import ../limits
 import ../main { drill, no_edge, with_tool }
 import ../readback { between }
 import ../rotor { Rotor, Rounding }
@@ -139,12 +139,10 @@ test "advice is accepted when its limit is within rounding of a whole micrometer
   (whole_hole, whole_play) = (F64(12_000 + Int(micrometers)) / 1000.0, F64(micrometers) / 1000.0)
   guide = "--cells 10 --sides {sides} --rounding {rounding}"
   with_tool(() => {
-    _ = Job(rotor, 1e-9, 10, 1.5 + whole_play) catch e {
-      expect_advice_is_accepted(guide, e.shortest_side, 10.0)
-    }
+    expect_advice_is_accepted(guide, limits.smallest_hole(rotor, 1e-9, 1.5 + whole_play), 10.0)
 
-    _ = Job(rotor, whole_hole, 10, 10.0) catch e {
-      expect_advice_is_accepted(guide, 1.0, e.most_play)
-    }
+    // With many sides, that hole has room for more play than the command takes.
+    most = limits.most_play(rotor, whole_hole)
+    if most < 10.0 { expect_advice_is_accepted(guide, 1.0, most) }
   })
 }
