@@ -8,7 +8,7 @@ pub data Bit { source: Source, tips: List<Tip> }
 
 // No tip passes a side of the hole by more than 0.000001 mm, even with the play.
 pub spec fn Bit.stays_inside(self, job: Job) -> Bool {
-  every tip in @tips { not (job.overcut(tip) + job.play > 0.000001) }
+  every tip in @tips { not (job.past_sides_without_play(tip) + job.play > 0.000001) }
 }
 
 // A tip at distance 0 has no edge, so a bit with only those would cut nothing.

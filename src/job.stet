@@ -26,7 +26,7 @@ pub type Job {
   claim @poses.size == motion.steps_per_turn + 1
 
   // The rotor's center stays in the hole as it rattles, so there's a safe tip at every angle.
-  claim overcut_at(@rotor, @hole, vec2(0.0, 0.0)) + @play <= -motion.tolerance
+  claim @rotor.past_sides_without_play(@hole, vec2(0.0, 0.0)) + @play <= -motion.tolerance
 
 // The rotor's center could leave the hole. limits.stet says what hole or play would do.
 pub data HoleTooSmall {}
@@ -47,27 +47,26 @@ pub fn Job.new(take rotor: Rotor, hole_side: F64, resolution: Resolution, play: 
 // The opening to make, which is the guide with the play.
 pub fn Job.opening(self) -> Polygon { @rotor.guide.grown(@play) }
 
-pub fn overcut_at(rotor: Rotor, hole: Polygon, point: Point) -> F64 {
-  rotor.distance_outside(point) + rotor.guide.inradius() - hole.inradius()
-}
-
 // How far the tip ever gets past a side of the hole in the exact guide, which is negative if it
 // stays inside. This is exact for the whole turn, and depends on neither the steps nor the cells.
-pub fn Job.overcut(self, tip: Tip) -> F64 { overcut_at(@rotor, @hole, tip.point()) }
+pub fn Job.past_sides_without_play(self, tip: Tip) -> F64 {
+  @rotor.past_sides_without_play(@hole, tip.point())
+}
 
 // How far it can get as the rotor rattles. The hole's sides are parallel to the opening's, so the
 // play takes a tip just that much farther toward each of them.
-pub fn Job.worst_overcut(self, tip: Tip) -> F64 { @overcut(tip) + @play }
+pub fn Job.past_sides_with_play(self, tip: Tip) -> F64 { @past_sides_without_play(tip) + @play }
 
 // The farthest that the tip gets from the nearest point of the hole as the rotor rattles, which is
-// negative if it stays inside. Beside a side, that's its worst overcut. But it can be more in the
-// wedge beyond a corner, so this halves the turn until no span could hide a deeper moment there.
-pub fn Job.depth(self, tip: Tip) -> F64 {
+// negative if it stays inside. Beside a side, that's `past_sides_with_play`. But it can be more in
+// the wedge beyond a corner, so this halves the turn until no span could hide a deeper moment
+// there.
+pub fn Job.past_sides_or_corners_with_play(self, tip: Tip) -> F64 {
   // The shifts that the play allows fill a polygon of the hole's shape, so they come to the same as
   // moving its sides in. The tip's path is alike at every corner, so one will do.
   corner = @hole.grown(-@play).corners()[0]
   (from, to) = (direction(@hole.side_angle(0)), direction(@hole.side_angle(1)))
-  past_sides = @worst_overcut(tip)
+  past_sides = @past_sides_with_play(tip)
   var deepest = past_sides, spans: List<(F64, F64)> = [(0.0, F64(motion.steps_per_turn))]
   while spans.pop() is some((start, end)) {
     ends = [start, end].map(moment => motion.pose_at(@rotor, moment).place(tip.point()) - corner)
@@ -94,7 +93,7 @@ pub fn Job.depth(self, tip: Tip) -> F64 {
 
 // Whether the tip stays in the hole, with the tolerance to spare. Its whole edge then does, since
 // the hole is convex and the rotor's center stays in it.
-pub fn Job.is_safe(self, tip: Tip) -> Bool { @worst_overcut(tip) <= -motion.tolerance }
+pub fn Job.is_safe(self, tip: Tip) -> Bool { @past_sides_with_play(tip) <= -motion.tolerance }
 
 pub spec fn are_safe(job: Job, tips: [Tip]) -> Bool {
   every tip in tips { job.is_safe(tip) }
@@ -102,10 +101,10 @@ pub spec fn are_safe(job: Job, tips: [Tip]) -> Bool {
 
 // Whether the tip passes a side by more than the tolerance. One that just grazes the hole's side
 // isn't safe enough to suggest, and may still remove a cell outside: see `Trial.cuts_outside`.
-pub fn Job.cuts_outside(self, tip: Tip) -> Bool { @worst_overcut(tip) > motion.tolerance }
+pub fn Job.cuts_outside(self, tip: Tip) -> Bool { @past_sides_with_play(tip) > motion.tolerance }
 
 pub fn Job.any_cuts_outside(self, tips: [Tip]) -> Bool {
-  claim result == any tip in tips { @overcut(tip) + @play > 0.000001 }
+  claim result == any tip in tips { @past_sides_without_play(tip) + @play > 0.000001 }
 
   tips.any(tip => @cuts_outside(tip))
 }
@@ -141,7 +140,7 @@ pub fn Job.tip_near_corner(self, corner: Int, offset: F64, step: TipStep = fines
 // The tips that are used if none are given, with one toward each of the rotor's corners.
 pub fn Job.default_tips(self, step: TipStep = finest_step) -> List<Tip> {
   claim are_safe(self, result) and are_on_step(result, step)
-  claim every tip in result { @overcut(tip) + @play <= -0.000001 }
+  claim every tip in result { @past_sides_without_play(tip) + @play <= -0.000001 }
   claim result.size == @rotor.guide.sides - 1
 
   List.filled_by(@rotor.corner_count(), corner => @tip_near_corner(corner, 0.0, step))

@@ -244,7 +244,7 @@ test "a tip cuts the same cells, at the same steps, a whole turn of degrees away
 }
 
 // How far the tip gets past the hole's sides, by looking at each step.
-fn measured_overcut(job: Job, tip: Tip) -> F64 {
+fn stepped_past_sides(job: Job, tip: Tip) -> F64 {
   var worst = -F64.infinity()
   normals = job.hole.side_angles().map(angle => vec2(angle.cos(), angle.sin()))
   for pose in job.poses {
@@ -255,7 +255,7 @@ fn measured_overcut(job: Job, tip: Tip) -> F64 {
   worst
 }
 
-test "the overcut is the farthest that the tip gets past the hole" (
+test "a tip gets as far past the sides as it's seen to at the steps" (
   sides: FewSides,
   rounding: Rounding,
   tenths: u8,
@@ -267,10 +267,10 @@ test "the overcut is the farthest that the tip gets past the hole" (
   tip = Tip { distance: F64(tenths) / 10.0, degrees: F64(degrees) }
 
   // The steps can only miss the very worst moment, and not by much.
-  expect -1e-9 <= job.overcut(tip) - measured_overcut(job, tip) <= 0.001
+  expect -1e-9 <= job.past_sides_without_play(tip) - stepped_past_sides(job, tip) <= 0.001
 }
 
-test "the worst overcut is the farthest that the tip gets as the rotor rattles" (
+test "with the play, a tip gets as far past the sides as the model has it rattle" (
   sides: FewSides,
   rounding: Rounding,
   spot: Spot,
@@ -280,10 +280,10 @@ test "the worst overcut is the farthest that the tip gets as the rotor rattles" 
   job = Job(Rotor(Polygon { sides, side_length: 20.0 }, rounding), 20.0, 10, play)
   tip = spot.tip(job)
   seen = model.rattled_past_sides(job.rotor, job.hole, play, tip)
-  expect -1e-9 <= job.worst_overcut(tip) - seen <= 0.001
+  expect -1e-9 <= job.past_sides_with_play(tip) - seen <= 0.001
 }
 
-test "the depth is exact, far within the report's rounding" (
+test "how far a tip gets past the sides or corners is exact, far within the report's rounding" (
   sides: FewSides,
   rounding: Rounding,
   spot: Spot,
@@ -292,7 +292,7 @@ test "the depth is exact, far within the report's rounding" (
   (side_length, play) = (each(20.0, 10_000.0), F64(hundredths) / 120.0)
   job = Job(Rotor(Polygon { sides, side_length }, rounding), side_length, 10, play)
   tip = spot.tip(job)
-  expect max(job.depth(tip), 0.0)
+  expect max(job.past_sides_or_corners_with_play(tip), 0.0)
     .is_near(model.rattled_distance(job.rotor, job.hole, play, tip), 1e-8)
 }
 
@@ -320,7 +320,7 @@ test "the longest safe tip stays inside, and a micrometer more wouldn't" (
 ) {
   job = job_for(sides, rounding, 10)
   tip = job.longest_safe_tip(F64(degrees))
-  expect measured_overcut(job, tip) < 0.0
+  expect stepped_past_sides(job, tip) < 0.0
   expect not job.is_safe(Tip { ..tip, distance: tip.distance + 0.001 })
 }
 

@@ -2,30 +2,30 @@
 // center has to stay in the hole as it rattles, or it would take every cutting edge out with it.
 import vectors { vec2 }
 import ./geometry { Polygon }
-import ./job { overcut_at }
 import ./motion
 import ./rotor { Rotor }
 
 // Whether the rotor's center stays in a hole of this size as it rattles.
 pub fn holds_center(rotor: Rotor, hole_side: F64, play: F64) -> Bool {
-  center_overcut(rotor, hole_side) + play <= -motion.tolerance
+  center_past_sides_without_play(rotor, hole_side) + play <= -motion.tolerance
 }
 
 // The play that takes the center right up to that limit, which is negative if it's past it anyway.
 pub fn most_play(rotor: Rotor, hole_side: F64) -> F64 {
-  -center_overcut(rotor, hole_side) - motion.tolerance
+  -center_past_sides_without_play(rotor, hole_side) - motion.tolerance
 }
 
 // The side of the hole that has the center right at that limit, with this play. It's found by
 // scaling a hole with `hole_side`, and which one that is only changes the answer's last bits.
 pub fn smallest_hole(rotor: Rotor, hole_side: F64, play: F64) -> F64 {
   inradius = Polygon { ..rotor.guide, side_length: hole_side }.inradius()
-  needed_inradius = inradius + center_overcut(rotor, hole_side) + play + motion.tolerance
+  needed_inradius =
+    inradius + center_past_sides_without_play(rotor, hole_side) + play + motion.tolerance
   hole_side * needed_inradius / inradius
 }
 
-fn center_overcut(rotor: Rotor, hole_side: F64) -> F64 {
-  overcut_at(rotor, Polygon { ..rotor.guide, side_length: hole_side }, vec2(0.0, 0.0))
+fn center_past_sides_without_play(rotor: Rotor, hole_side: F64) -> F64 {
+  rotor.past_sides_without_play(Polygon { ..rotor.guide, side_length: hole_side }, vec2(0.0, 0.0))
 }
 
 // Says what to change, for a hole and a play that don't hold the center.

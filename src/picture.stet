@@ -31,7 +31,7 @@ fn whole_window(job: Job, trials: [Trial]) -> Window {
   var shown = job.rotor.guide
   for trial in trials {
     for tip in trial.tips {
-      reached = job.hole.grown(job.overcut(tip))
+      reached = job.hole.grown(job.past_sides_without_play(tip))
       if reached.side_length > shown.side_length { shown = reached }
     }
   }

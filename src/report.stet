@@ -77,10 +77,11 @@ pub fn damage(job: Job, trial: Trial) -> Text? {
   }
 
   // A tip that only grazes the sides doesn't cut outside, but may still go farther past a corner.
-  worst = trial.tips.map(tip => job.depth(tip)).max() else panic("a trial has tips")
+  worst = trial.tips.map(tip => job.past_sides_or_corners_with_play(tip)).max()
+    else panic("a trial has tips")
   if not (trial.cuts_outside(job) or worst > motion.tolerance) { return none }
 
-  // Rounding up keeps a slight overcut from reading as none.
+  // Rounding up keeps a slight depth from reading as none.
   depth = max(((worst - motion.tolerance) * 1000.0).ceil(), 1.0) / 1000.0
   "{area(trial.plate, trial.plate.tally().gouged)}, up to {depth.to_fixed(3)} mm past the hole"
 }

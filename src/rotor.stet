@@ -101,3 +101,9 @@ pub fn Rotor.distance_outside(self, point: Point) -> F64 {
 
   farthest
 }
+
+// How far a point of the rotor ever gets past a side of the hole as it turns in the exact guide,
+// which is negative if it stays inside. The hole has the guide's shape and center.
+pub fn Rotor.past_sides_without_play(self, hole: Polygon, point: Point) -> F64 {
+  @distance_outside(point) + @guide.inradius() - hole.inradius()
+}

@@ -18,7 +18,7 @@ const angles_per_side = 24
 pub fn suggest(job: Job, first: Trial, step: TipStep = finest_step) -> Trial? {
   claim if result is some(found) {
     every tip in found.tips {
-      job.overcut(tip) + job.play <= -0.000001 and not job.cuts_outside(tip)
+      job.past_sides_without_play(tip) + job.play <= -0.000001 and not job.cuts_outside(tip)
     }
   }
 
