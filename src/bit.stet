@@ -23,7 +23,7 @@ pub fn Bit.has_edge(self) -> Bool {
 pub fn choose(job: Job, first: Trial, suggestion: Trial?) -> Bit {
   proved require first.source != :suggested
   proved require if first.cuts_outside(job) { suggestion is not none }
-  proved require if suggestion is some(found) { not job.any_cuts_outside(found.tips) }
+  proved require if suggestion is some(found) { not job.any_passes_a_side(found.tips) }
 
   claim result.stays_inside(job)
   claim if first.source == :given and not first.cuts_outside(job) {

@@ -101,12 +101,12 @@ pub spec fn are_safe(job: Job, tips: [Tip]) -> Bool {
 
 // Whether the tip passes a side by more than the tolerance. One that just grazes the hole's side
 // isn't safe enough to suggest, and may still remove a cell outside: see `Trial.cuts_outside`.
-pub fn Job.cuts_outside(self, tip: Tip) -> Bool { @past_sides_with_play(tip) > motion.tolerance }
+pub fn Job.passes_a_side(self, tip: Tip) -> Bool { @past_sides_with_play(tip) > motion.tolerance }
 
-pub fn Job.any_cuts_outside(self, tips: [Tip]) -> Bool {
+pub fn Job.any_passes_a_side(self, tips: [Tip]) -> Bool {
   claim result == any tip in tips { @past_sides_without_play(tip) + @play > 0.000001 }
 
-  tips.any(tip => @cuts_outside(tip))
+  tips.any(tip => @passes_a_side(tip))
 }
 
 // Returns the safe tip that's farthest out at this angle, in whole steps. So a coarse step rounds

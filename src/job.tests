@@ -348,8 +348,8 @@ test "a tip is rounded to the nearest multiple of the step that's safe" (
   expect not job.is_safe(Tip { ..rounded, distance: rounded.distance + F64(step.units) / 1000.0 })
 }
 
-test "a tip that grazes the hole is neither safe nor outside" {
+test "a tip that grazes the hole isn't safe, but doesn't pass a side" {
   job = job_for(4, 100, 10)
   tip = Tip { distance: 10.0, degrees: 0.0 }
-  expect not job.is_safe(tip) and not job.cuts_outside(tip)
+  expect not job.is_safe(tip) and not job.passes_a_side(tip)
 }

@@ -114,8 +114,7 @@ fn inset(x: Int, window: Window, background: Str, drawing: Str, caption: Str) ->
 fn legend(job: Job, trial: Trial) -> Text {
   plate = trial.plate
   tally = plate.tally()
-  is_inside = report.damage(job, trial) is none
-  outside = if is_inside { "nothing" } else { report.area(plate, tally.gouged) }
+  outside = if trial.leaves_hole(job) { report.area(plate, tally.gouged) } else { "nothing" }
   rows: List<(Str, Str, Text)> = [
     (material.cut_color, "Cut", report.amount(plate, tally.cut)),
     (material.leftover_color, "Left uncut", report.amount(plate, tally.uncut)),

@@ -70,18 +70,17 @@ pub fn amount(plate: Plate, cell_count: Int) -> Text {
 pub fn area(plate: Plate, cell_count: Int) -> Text { "{plate.area(cell_count).to_fixed(3)} mm²" }
 
 // Says what the tips cut outside the hole and how far they get from it, if they leave it.
-pub fn damage(job: Job, trial: Trial) -> Text? {
+fn damage(job: Job, trial: Trial) -> Text? {
   // "Nothing" is never said of tips that removed a cell there.
   claim if result is none {
     every cell in trial.plate.cells { cell is not :gouged(_) }
   }
 
-  // A tip that only grazes the sides doesn't cut outside, but may still go farther past a corner.
-  worst = trial.tips.map(tip => job.past_sides_or_corners_with_play(tip)).max()
-    else panic("a trial has tips")
-  if not (trial.cuts_outside(job) or worst > motion.tolerance) { return none }
+  if not trial.leaves_hole(job) { return none }
 
   // Rounding up keeps a slight depth from reading as none.
+  worst = trial.tips.map(tip => job.past_sides_or_corners_with_play(tip)).max()
+    else panic("a trial has tips")
   depth = max(((worst - motion.tolerance) * 1000.0).ceil(), 1.0) / 1000.0
   "{area(trial.plate, trial.plate.tally().gouged)}, up to {depth.to_fixed(3)} mm past the hole"
 }

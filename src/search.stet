@@ -18,7 +18,7 @@ const angles_per_side = 24
 pub fn suggest(job: Job, first: Trial, step: TipStep = finest_step) -> Trial? {
   claim if result is some(found) {
     every tip in found.tips {
-      job.past_sides_without_play(tip) + job.play <= -0.000001 and not job.cuts_outside(tip)
+      job.past_sides_without_play(tip) + job.play <= -0.000001 and not job.passes_a_side(tip)
     }
   }
 
@@ -36,11 +36,11 @@ pub fn suggest(job: Job, first: Trial, step: TipStep = finest_step) -> Trial? {
 
   claim if result is some(found) {
     found.plate.tally().uncut < first.plate.tally().uncut
-      or job.any_cuts_outside(first.tips)
+      or job.any_passes_a_side(first.tips)
       or first.plate.tally().gouged > 0
   }
 
-  claim if job.any_cuts_outside(first.tips) { result is not none }
+  claim if job.any_passes_a_side(first.tips) { result is not none }
   claim if first.plate.tally().gouged > 0 { result is not none }
 
   // She's never left with more uncut than if she'd just made each tip as long as is safe.

@@ -1,5 +1,6 @@
 // A set of tips that has been drilled.
 import ./job { Job }
+import ./motion
 import ./plate { Plate }
 import ./tip { Tip }
 
@@ -26,6 +27,14 @@ pub fn Trial.new(job: Job, source: Source, take tips: List<Tip>) -> Trial {
 }
 
 // Whether a tip passes a side by more than the tolerance, or by less but removes a cell outside.
+// Such tips always get a suggestion, and never go on a sheet.
 pub fn Trial.cuts_outside(self, job: Job) -> Bool {
-  job.any_cuts_outside(@tips) or @plate.tally().gouged > 0
+  job.any_passes_a_side(@tips) or @plate.tally().gouged > 0
+}
+
+// Whether the report and the picture give figures for outside the hole, in place of "nothing". A
+// tip that only grazes the sides doesn't cut outside, but may still go farther past a corner.
+pub fn Trial.leaves_hole(self, job: Job) -> Bool {
+  @cuts_outside(job)
+    or @tips.any(tip => job.past_sides_or_corners_with_play(tip) > motion.tolerance)
 }
