@@ -26,7 +26,7 @@ fn captions(job: Job, bit: Bit) -> List<Text> {
   opening = job.opening()
   var lines: List<Text> = [
     "Opening: {opening.sides} sides of {report.length(opening.side_length)} mm",
-    "Play: {job.play.abs()} mm at each side",
+    "Play: {job.play} mm at each side",
     "Hole: {job.hole.sides} sides of {job.hole.side_length} mm",
     "With {bit.source.word} tips, in mm@degrees:",
   ]

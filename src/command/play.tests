@@ -1,12 +1,19 @@
 // What --play changes. How far it carries a tip past a corner is in outside.tests.
 import server/scenarios { CommandResult }
-import ../main { checked_report, drill, expect_picture_matches, with_tool }
+import ../main { checked_report, drill, expect_picture_matches, saved, with_tool }
 import ../readback { entry, without_table }
 
 test "the play has a line unless it's 0, however little it is" with scenarios {
   with_tool(() => {
     expect drill("--cells 10 --play {each("0", "-0")}") == drill("--cells 10")
     expect drill("--cells 10 --play 1e-7").stdout.contains("\nPlay:    0.0000001 mm at each side\n")
+  })
+}
+
+test "a play of -0 has no sign on the sheet" with scenarios {
+  with_tool(() => {
+    expect drill("--cells 10 --play -0 --sheet bit.svg").exit_code == 0
+    expect saved("bit.svg").contains(">Play: 0 mm at each side<")
   })
 }
 
