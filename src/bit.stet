@@ -6,7 +6,8 @@ import ./trial { Source, Trial }
 // The tips to make, and whose they are.
 pub data Bit { source: Source, tips: List<Tip> }
 
-// No tip passes a side of the hole by more than 0.000001 mm, even with the play.
+// No tip passes a side of the hole by more than 0.000001 mm, even with the play. The figure is
+// spelled out, so that a slip in `motion.tolerance` can't change the claims too.
 pub spec fn Bit.stays_inside(self, job: Job) -> Bool {
   every tip in @tips { not (job.past_sides_without_play(tip) + job.play > 0.000001) }
 }

@@ -104,6 +104,7 @@ pub spec fn are_safe(job: Job, tips: [Tip]) -> Bool {
 pub fn Job.passes_a_side(self, tip: Tip) -> Bool { @past_sides_with_play(tip) > motion.tolerance }
 
 pub fn Job.any_passes_a_side(self, tips: [Tip]) -> Bool {
+  // The figure is spelled out, so that a slip in `motion.tolerance` can't change the claim too.
   claim result == any tip in tips { @past_sides_without_play(tip) + @play > 0.000001 }
 
   tips.any(tip => @passes_a_side(tip))
@@ -140,8 +141,10 @@ pub fn Job.tip_near_corner(self, corner: Int, offset: F64, step: TipStep = fines
 // The tips that are used if none are given, with one toward each of the rotor's corners.
 pub fn Job.default_tips(self, step: TipStep = finest_step) -> List<Tip> {
   claim are_safe(self, result) and are_on_step(result, step)
-  claim every tip in result { @past_sides_without_play(tip) + @play <= -0.000001 }
   claim result.size == @rotor.guide.sides - 1
+
+  // This says "safe" again, in figures, so that a slip in `is_safe` or its tolerance would show.
+  claim every tip in result { @past_sides_without_play(tip) + @play <= -0.000001 }
 
   List.filled_by(@rotor.corner_count(), corner => @tip_near_corner(corner, 0.0, step))
 }
@@ -149,6 +152,8 @@ pub fn Job.default_tips(self, step: TipStep = finest_step) -> List<Tip> {
 // Returns the plate after one whole turn, which is all that these tips will ever cut.
 pub fn Job.drill(self, tips: [Tip]) -> Plate {
   claim only_loses_cells(@fresh_plate(tips), result)
+
+  // It's 1440, and not `motion.steps_per_turn`, so that coarser steps would fail the proof.
   claim @has_turned(@fresh_plate(tips), result, tips, 1440)
 
   var plate = @fresh_plate(tips)
@@ -170,6 +175,8 @@ fn Job.fresh_plate(self, tips: [Tip]) -> Plate {
 // Turns the rotor once. It panics unless the plate covers all that the tips reach.
 pub fn Job.turn(self, edit plate: Plate, tips: [Tip]) {
   claim only_loses_cells(old plate, plate)
+
+  // That's every quarter of a degree, whatever `motion.steps_per_turn` says.
   claim @has_turned(old plate, plate, tips, 1440)
 
   bend = @pace.bend(longest_edge(tips))

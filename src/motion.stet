@@ -4,10 +4,12 @@ import vectors { vec2 }
 import ./geometry { Point, Polygon, direction }
 import ./rotor { Rotor }
 
-// How far the rotor may stand off a side of the guide or cross it, in millimeters.
+// How far the rotor may stand off a side of the guide or cross it, in millimeters. The claims
+// on tips spell out this figure, which README.md promises, so that a change here fails their
+// proofs.
 pub const tolerance = 0.000001
 
-// A turn is followed in steps of a quarter of a degree.
+// A turn is followed in steps of a quarter of a degree. The claims on drilling spell this out too.
 pub const steps_per_turn = 1440
 
 // The rotor turns by this many radians in a step.

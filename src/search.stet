@@ -16,6 +16,7 @@ const angles_per_side = 24
 // ones that cut outside the hole. They're rounded to the step before they're judged, but the search
 // for their angles takes no account of it.
 pub fn suggest(job: Job, first: Trial, step: TipStep = finest_step) -> Trial? {
+  // This says "safe" in figures, so that a slip in `is_safe` or its tolerance would show.
   claim if result is some(found) {
     every tip in found.tips {
       job.past_sides_without_play(tip) + job.play <= -0.000001 and not job.passes_a_side(tip)

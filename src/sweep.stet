@@ -22,7 +22,8 @@ fn Edge.to_own(self, point: Point) -> Point {
   vec2(@along.dot(point - @root), @along.cross(point - @root))
 }
 
-// Whether the point is on the edge, or within 0.00000001 mm of it.
+// Whether the point is on the edge, or within 0.00000001 mm of it. That's spelled out, so that a
+// slip in `graze` can't change the claims too.
 spec fn Edge.is_on(self, point: Point) -> Bool {
   own = @to_own(point)
   -0.00000001 <= own.y <= 0.00000001 and -0.00000001 <= own.x <= @length + 0.00000001
