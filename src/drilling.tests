@@ -5,37 +5,38 @@ import ./geometry { Sides }
 import ./model { Track, no_step }
 import ./plate { Cell }
 import ./rotor { Rounding }
-import ./setups { FewCells, Setup, Spot, Spots }
+import ./setups { FewCells, FewSides, Setup, Spot, Spots, job_for }
 
 fn share_cut(plate: Plate) -> F64 { F64(plate.tally().cut) / F64(plate.starting_total) }
 
 test "the Reuleaux triangle cuts its known share of the square" {
-  plate = job_for(4, 0, 400).drill([Tip { distance: 11.547, degrees: 0.0 }])
+  plate = job_for(cells: 400).drill([Tip { distance: 11.547, degrees: 0.0 }])
   expect share_cut(plate).is_near(2.0 * 3.0.sqrt() + pi / 6.0 - 3.0, 0.0002)
   expect plate.tally().gouged == 0
 }
 
 test "a lens cuts the whole triangle" {
-  expect share_cut(job_for(3, 0, 100).drill([Tip { distance: 8.66, degrees: 0.0 }])) > 0.9995
+  expect share_cut(job_for(sides: 3, cells: 100).drill([Tip { distance: 8.66, degrees: 0.0 }]))
+    > 0.9995
 }
 
 test "a round rotor cuts a circle, even past the guide" {
   distance = each(6.0, 25.0)
-  plate = job_for(4, 100, 100).drill([Tip { distance, degrees: 33.0 }])
+  plate = job_for(rounding: 100, cells: 100).drill([Tip { distance, degrees: 33.0 }])
   tally = plate.tally()
   circle = pi * distance * distance
   expect plate.area(tally.cut + tally.gouged).is_near(circle, circle / 100.0)
 }
 
 test "the shortest edge cuts the cell that a round rotor turns on, and no edge cuts none" {
-  job = job_for(each(3, 4, 64), 100, 11)
+  job = job_for(sides: each(3, 4, 64), rounding: 100, cells: 11)
   expect job.drill([Tip { distance: 0.000001, degrees: 0.0 }]).tally().cut == 1
   expect job.drill([Tip { distance: 0.0, degrees: 0.0 }]).tally().cut == 0
 }
 
 test "three tips finish in a third of a turn" {
   tips = [0.0, 120.0, 240.0].map(degrees => Tip { distance: 11.5, degrees })
-  for cell in job_for(4, 0, 40).drill(tips).cells {
+  for cell in job_for(cells: 40).drill(tips).cells {
     if cell is :cut(step) { expect step <= 481 }
   }
 }
@@ -77,7 +78,7 @@ test "the cut matches a model that follows each cell" (
   tenths: u8,
   degrees: u8,
 ) {
-  job = job_for(sides, rounding, resolution)
+  job = job_for(sides, rounding, cells: resolution)
   tip = Tip { distance: F64(tenths) / 10.0, degrees: each(F64(degrees), 45.0 * F64(degrees % 8)) }
 
   plate = job.drill([tip])
@@ -150,7 +151,7 @@ test "a cell is gone by the time that an edge has been over it" (
   moment: u16,
 ) {
   side_length = each(1.0, 10_000.0)
-  job = Job(Rotor(Polygon { sides, side_length }, rounding), side_length, resolution)
+  job = job_for(sides, rounding, guide: side_length, cells: resolution)
   points = centers(job.drill([]))
   point = points[Int(cell) % points.size]
   turns = each(0.0, F64(moment) / 65535.0)
@@ -196,7 +197,7 @@ test "the plate has room for the longest tip, and a bare one for any safe tip" {
 }
 
 test "a plate that's too small stops the turn, and loses no cut quietly" {
-  job = job_for(4, 100, 10)
+  job = job_for(rounding: 100)
   sim.allow_panics(1)
   expect tasks.isolated(() => {
     // Its outermost centers are 15 mm from the middle, and the next would be at 17 mm.
@@ -211,7 +212,7 @@ test "a round rotor cuts the cells within its tip's circle, and no others" (
   cell: u16,
   degrees: u8,
 ) {
-  job = job_for(sides, 100, resolution)
+  job = job_for(sides, rounding: 100, cells: resolution)
   points = centers(job.drill([]))
   radius = points[Int(cell) % points.size].length()
   distance = radius + each(0.0, -0.000001)
@@ -230,7 +231,7 @@ test "a tip cuts the same cells, at the same steps, a whole turn of degrees away
   tenths: u8,
   degrees: u8,
 ) {
-  job = job_for(sides, rounding, resolution)
+  job = job_for(sides, rounding, cells: resolution)
   distance = F64(tenths) / 10.0
   (one, other) = each((0.0, 360.0), (0.0, -360.0), (F64(degrees), F64(degrees) - 360.0))
   expect job.drill([Tip { distance, degrees: one }]).cells

@@ -1,13 +1,5 @@
-import ./geometry { Sides }
 import ./model
-import ./rotor { Rounding }
 import ./setups { Setup, Spot }
-
-type FewSides = Int where 3 <= it <= 7
-
-fn job_for(sides: Sides, rounding: Rounding, resolution: Resolution) -> Job {
-  Job(Rotor(Polygon { sides, side_length: 20.0 }, rounding), 20.0, resolution)
-}
 
 test "play changes neither the rotor's path nor the cells" (
   setup: Setup,

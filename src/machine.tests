@@ -1,11 +1,8 @@
 import vectors { vec2 }
-import ./geometry { Point, Polygon, direction }
+import ./geometry { Point, direction }
 import ./model
 import ./readback { between, point_of }
-
-fn square_job() -> Job {
-  Job(Rotor(Polygon { sides: 4, side_length: 20.0 }, 0), 20.0, 10)
-}
+import ./setups { job_for }
 
 // The points that the first animation in some markup moves through.
 fn followed(markup: Str) -> List<Point> {
@@ -20,14 +17,14 @@ fn shown_after(points: [Point], turns: F64) -> Point {
 }
 
 test "the Reuleaux triangle is drawn as arcs from corner to corner" {
-  path = rotor_outline(square_job().rotor)
+  path = rotor_outline(job_for().rotor)
   expect path.starts_with("M11.54701 ")
   expect path.count("A20 20 0 0 1 ") == 6
   expect path.contains(" -5.7735 10A") and path.contains(" -5.7735 -10A")
 }
 
 test "the drawn rotor follows the solved path, and ends where it began" {
-  job = square_job()
+  job = job_for()
   markup = rotor(job, [], 0.05)
   centers = followed(markup)
   expect centers.size == 361 and centers[0] == centers[360]
@@ -41,7 +38,7 @@ test "the drawn rotor follows the solved path, and ends where it began" {
 // A viewer moves the dot in a straight line from each point to the next. With this many sides the
 // path is all but a circle, and a pixel of its close-up is a sixtieth of the radius.
 test "the dot stays on the center's path, even with the most sides" {
-  job = Job(Rotor(Polygon { sides: 64, side_length: 20.0 }, 0), 20.0, 10)
+  job = job_for(sides: 64)
   radius = motion.wander(job.poses)
   points = followed(center_path(job, 0.05))
   for index in 1..points.size {
@@ -50,7 +47,7 @@ test "the dot stays on the center's path, even with the most sides" {
 }
 
 test "on every guide, all that moves is drawn where the model has it" {
-  job = Job(Rotor(Polygon { sides: each(3..=64), side_length: 20.0 }, each(0, 60)), 20.0, 10)
+  job = job_for(sides: each(3..=64), rounding: each(0, 60))
   centers = [followed(center_path(job, 0.05)), followed(rotor(job, [], 0.05))]
   rings = contacts(job, 0.05)
     .lines()
@@ -78,7 +75,7 @@ test "on every guide, all that moves is drawn where the model has it" {
 }
 
 test "the center's path is drawn all the way round" {
-  job = Job(Rotor(Polygon { sides: each(3..=64), side_length: 20.0 }, 0), 20.0, 10)
+  job = job_for(sides: each(3..=64))
   path = between(center_path(job, 0.05), " d=\"M", "Z").split('L').map(value => point_of(value))
   for step, point in path {
     expect (point - model.center_after(job.rotor, F64(step) / 1440.0)).length() < 1e-5
@@ -89,7 +86,7 @@ test "the center's path is drawn all the way round" {
 }
 
 test "each contact stays on its own side of the guide" {
-  rings = contacts(square_job(), 0.05).lines().filter(line => line.starts_with("<circle"))
+  rings = contacts(job_for(), 0.05).lines().filter(line => line.starts_with("<circle"))
   expect rings.size == 4
   for side, outward in [vec2(0.0, -1.0), vec2(1.0, 0.0), vec2(0.0, 1.0), vec2(-1.0, 0.0)] {
     expect followed(rings[side]).all(point => point.dot(outward) == 10.0)

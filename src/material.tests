@@ -1,11 +1,9 @@
-import ./geometry { Polygon }
-import ./job { Job }
 import ./readback { between, decimal, paints }
-import ./rotor { Rotor }
+import ./setups { job_for }
 import ./tip { Tip }
 
 test "each cell is drawn once, in its own color, from the frame that removes it" {
-  job = Job(Rotor(Polygon { sides: each(3, 4, 7), side_length: 20.0 }, 0), 20.0, 30)
+  job = job_for(sides: each(3, 4, 7), cells: 30)
   plate = job.drill([Tip { distance: each(0.0, 6.0, 12.5), degrees: 10.0 }])
   painted = paints(draw(plate, Timeline { turns: 2 }), plate.width)
   last = last_cutting_frame(plate)
@@ -29,7 +27,7 @@ test "each cell is drawn once, in its own color, from the frame that removes it"
 }
 
 test "a cell's square is drawn around its center" {
-  job = Job(Rotor(Polygon { sides: 3, side_length: each(1.0, 10_000.0) }, 100), 1.0, each(10, 11))
+  job = job_for(sides: 3, rounding: 100, guide: each(1.0, 10_000.0), hole: 1.0, cells: each(10, 11))
   plate = job.drill([])
   drawing = draw(plate, Timeline { turns: 1 })
   scale = decimal(between(drawing, "scale(", ")"))

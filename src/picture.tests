@@ -1,9 +1,10 @@
-import ./geometry { Polygon, Sides }
+import ./geometry { Sides }
 import ./readback { between, decimal, is_well_formed, point_of }
-import ./rotor { Rotor, Rounding }
+import ./rotor { Rounding }
+import ./setups { job_for }
 
 fn picture_of(sides: Sides, rounding: Rounding, tips: [Tip]) -> Text {
-  job = Job(Rotor(Polygon { sides, side_length: 20.0 }, rounding), 20.0, 20)
+  job = job_for(sides, rounding, cells: 20)
   draw(job, [Trial(job, :given, tips), Trial(job, :suggested, tips)])
 }
 
@@ -32,14 +33,13 @@ test "each close-up shows its own panel's cells" {
 }
 
 test "the view holds a cut that goes past the guide" {
-  job = Job(Rotor(Polygon { sides: 4, side_length: 20.0 }, 100), 20.0, 10)
+  job = job_for(rounding: 100)
   trial = Trial(job, :given, [Tip { distance: 25.0, degrees: 0.0 }])
   expect whole_window(job, [trial]).size > 50.0
 }
 
 test "play changes nothing in the picture of a tip that cuts outside anyway" {
-  rotor = Rotor(Polygon { sides: 4, side_length: 20.0 }, 0)
-  pictures = [Job(rotor, 20.0, 10), Job(rotor, 20.0, 10, 2.0)].map(job => {
+  pictures = [job_for(), job_for(play: 2.0)].map(job => {
     trial = Trial(job, :given, [Tip { distance: 14.0, degrees: 0.0 }])
     draw(job, [trial])
   })

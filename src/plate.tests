@@ -1,5 +1,6 @@
 import math { pi }
 import ./geometry { Sides }
+import ./setups { ManyCells }
 
 const square = Polygon { sides: 4, side_length: 20.0 }
 
@@ -16,12 +17,10 @@ test "a hole's cells add up to its area" (sides: Sides) {
   expect plate.area(plate.starting_total).is_near(area, area / 200.0)
 }
 
-type SomeCells = Int where 10 <= it <= 60
-
 // This counts in half cells from the middle, so it's all in whole numbers and nothing is rounded.
 // The base is at -resolution, and the apex at twice the resolution.
 test "a triangle's cells are those strictly inside it, at any size" (
-  resolution: SomeCells,
+  resolution: ManyCells,
   micrometers: u32,
 ) {
   side_length = each(20.0, 1.0 + F64(micrometers % 9_999_001) / 1000.0)

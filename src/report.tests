@@ -4,7 +4,7 @@ import ./geometry { Polygon, Sides, direction }
 import ./model
 import ./readback { Curve, between, decimal, extent, table_curves }
 import ./rotor { Rounding }
-import ./setups { Setup, Spots }
+import ./setups { Setup, Spots, job_for }
 
 fn outline_for(sides: Sides, side_length: F64, rounding: Rounding) -> Text {
   outline(Rotor(Polygon { sides, side_length }, rounding))
@@ -16,7 +16,7 @@ test "a length is the nearest of four places, and zero has no sign" {
 }
 
 test "the table gives the tips and the opening, with the play, but the exact guide's rotor" {
-  job = Job(Rotor(Polygon { sides: 4, side_length: 20.0 }, 0), 19.0, 10, 0.05)
+  job = job_for(hole: 19.0, play: 0.05)
   tips = [Tip { distance: 9.0, degrees: 0.0 }, Tip { distance: 1.23456, degrees: -7.5 }]
   expect sheet(job, Bit { source: :given, tips }) == """
     Sheet for your tips: --tip 9@0 --tip 1.23456@-7.5

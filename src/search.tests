@@ -1,35 +1,31 @@
-import ./geometry { Polygon, Sides, direction }
+import ./geometry { Polygon, direction }
 import ./model
 import ./motion
 import ./rotor { Rotor, Rounding }
-import ./setups { Setup, Spots }
+import ./setups { FewSides, Setup, SomeSides, Spots, job_for }
 import ./tip { Millimeters }
-
-fn job_for(sides: Sides, rounding: Rounding, hole_side: F64) -> Job {
-  Job(Rotor(Polygon { sides, side_length: 20.0 }, rounding), hole_side, 60)
-}
 
 fn suggested_tips(job: Job, tips: [Tip], step: TipStep = finest_step) -> List<Tip>? {
   suggest(job, Trial(job, :given, tips), step)?.tips
 }
 
 test "a timid tip is moved out to the rotor's corner" {
-  expect suggested_tips(job_for(4, 0, 20.0), [Tip { distance: 8.0, degrees: 30.0 }])
+  expect suggested_tips(job_for(cells: 60), [Tip { distance: 8.0, degrees: 30.0 }])
     == [Tip { distance: 11.547, degrees: 0.0 }]
 }
 
 test "a tip that cuts outside is pulled in, though it left nothing uncut" {
-  expect suggested_tips(job_for(4, 0, 20.0), [Tip { distance: 14.0, degrees: 120.0 }])
+  expect suggested_tips(job_for(cells: 60), [Tip { distance: 14.0, degrees: 120.0 }])
     == [Tip { distance: 11.547, degrees: 120.0 }]
 }
 
 test "nothing beats the Reuleaux triangle's own corners" {
-  job = job_for(4, 0, 20.0)
+  job = job_for(cells: 60)
   expect suggested_tips(job, job.default_tips()) is none
 }
 
 test "on rounded corners, tips do better at different angles" {
-  job = job_for(4, 30, 20.0)
+  job = job_for(rounding: 30, cells: 60)
   first = Trial(job, :default, job.default_tips())
   found = suggest(job, first) else panic("nothing was suggested")
   expect found.tips.size == 3
@@ -37,13 +33,11 @@ test "on rounded corners, tips do better at different angles" {
 }
 
 test "two tips straddle a rounded corner, though one alone is best on it" {
-  job = Job(Rotor(Polygon { sides: 4, side_length: 20.0 }, 30), 20.0, 200)
+  job = job_for(rounding: 30, cells: 200)
   expect place_tips(job, 1).map(tip => tip.degrees) == [0.0]
   [first, second] = place_tips(job, 2) else panic("there should be two tips")
   expect first.degrees > 350.0 and 120.0 < second.degrees < 130.0
 }
-
-type FewSides = Int where 3 <= it <= 8
 
 test "a suggestion is no more tips, and none is ever seen outside the hole" (
   sides: FewSides,
@@ -95,8 +89,6 @@ test "on any guide, a suggestion reads back as it's printed, and the model keeps
   }
 }
 
-type SomeSides = Int where 3 <= it <= 12
-
 test "no default or suggested tip leaves the hole, however the rotor rattles" (
   setup: Setup,
   sides: SomeSides,
@@ -111,7 +103,7 @@ test "no default or suggested tip leaves the hole, however the rotor rattles" (
 }
 
 test "a step shortens the search's tips and leaves their angles, until the default ones do better" {
-  job = Job(Rotor(Polygon { sides: 3, side_length: 20.0 }, 20), 20.0, 20)
+  job = job_for(sides: 3, rounding: 20, cells: 20)
   timid = [90.0, 270.0].map(degrees => Tip { distance: 1.0, degrees })
   (step, distance, angles): (TipStep, F64, [F64; 2]) =
     each((0.001, 7.975, [356.25, 183.75]), (0.05, 7.95, [356.25, 183.75]), (1, 8.0, [0.0, 180.0]))
@@ -119,7 +111,7 @@ test "a step shortens the search's tips and leaves their angles, until the defau
 }
 
 test "the default tips are suggested in order, and no more of them than she gave" {
-  job = Job(Rotor(Polygon { sides: 3, side_length: 20.0 }, 20), 20.0, 30)
+  job = job_for(sides: 3, rounding: 20, cells: 30)
   count = each(1, 2)
   tips = List.filled_by(count, index => Tip { distance: 8.0, degrees: 20.0 + F64(index) })
   defaults: List<Tip> = [Tip { distance: 8.0, degrees: 0.0 }, Tip { distance: 8.0, degrees: 180.0 }]
@@ -127,14 +119,14 @@ test "the default tips are suggested in order, and no more of them than she gave
 }
 
 test "nothing is suggested if rounding takes away the gain" {
-  job = job_for(4, 0, 20.0)
+  job = job_for(cells: 60)
   tips = [Tip { distance: each(11.0, 11.2), degrees: 0.0 }]
   expect suggested_tips(job, tips) is not none
   expect suggested_tips(job, tips, 1) is none
 }
 
 test "a tip that cuts outside is pulled in, even if no whole step is safe" {
-  job = Job(Rotor(Polygon { sides: 4, side_length: 1.0 }, 0), 1.0, 10)
+  job = job_for(guide: 1.0)
   expect suggested_tips(job, [Tip { distance: 0.7, degrees: 30.0 }], 1)
     == [Tip { distance: 0.0, degrees: 30.0 }]
 }
@@ -185,7 +177,7 @@ test "no two suggested tips share an angle, however hers are spelled, and no cut
   angles: (u32, u32),
   spellings: Spellings,
 ) {
-  job = Job(Rotor(Polygon { sides, side_length: 20.0 }, rounding), 20.0, 10)
+  job = job_for(sides, rounding)
   tips = spellings.map(spelling => {
     angle = Int(if spelling.is_second { angles.1 } else { angles.0 }) % 360_001
     turn = if spelling.is_turned_back { 360_000 } else { 0 }
@@ -199,6 +191,6 @@ test "no two suggested tips share an angle, however hers are spelled, and no cut
 }
 
 test "no two default tips share an angle" {
-  tips = job_for(each(3..=64), 0, 20.0).default_tips()
+  tips = job_for(sides: each(3..=64), cells: 60).default_tips()
   expect Set.of(tips.map(tip => exact_angle(tip))).size == tips.size
 }

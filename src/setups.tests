@@ -1,12 +1,30 @@
-// Drawn jobs and tips, over all the guides and holes that the command takes.
+// The jobs and tips that tests start from: plain ones, and drawn ones over all the guides and holes
+// that the command takes.
 import ./geometry { Polygon, Sides }
 import ./job { Job, Play }
 import ./limits
+import ./plate { Resolution }
 import ./rotor { Rotor, Rounding }
 import ./tip { Tip }
 
+// The slower that a test is for each side or cell, the smaller the range that it draws from.
 pub type FewSides = Int where 3 <= it <= 8
+pub type SomeSides = Int where 3 <= it <= 12
 pub type FewCells = Int where 10 <= it <= 13
+pub type SomeCells = Int where 10 <= it <= 25
+pub type ManyCells = Int where 10 <= it <= 60
+
+// The parameters are the command's options, with the same defaults, except for a coarse grid.
+pub fn job_for(
+  sides: Sides = 4,
+  rounding: Rounding = 0,
+  guide: F64 = 20.0,
+  hole: F64? = none,
+  cells: Resolution = 10,
+  play: Play = 0.0,
+) -> Job {
+  Job(Rotor(Polygon { sides, side_length: guide }, rounding), hole else guide, cells, play)
+}
 
 pub table GuideSize | side_length: F64 {
   usual             | 20.0

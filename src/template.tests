@@ -1,13 +1,8 @@
 import math { pi, tau }
-import ./geometry { Polygon, Sides, direction }
+import ./geometry { direction }
 import ./job { Play }
 import ./readback { Curve, between, decimal, extent, is_well_formed, point_of, table_curves }
-import ./rotor { Rotor, Rounding }
-import ./setups { Setup }
-
-fn job_for(sides: Sides, side_length: F64, rounding: Rounding, play: Play) -> Job {
-  Job(Rotor(Polygon { sides, side_length }, rounding), side_length, 10, play)
-}
+import ./setups { Setup, job_for }
 
 fn usual_bit(job: Job) -> Bit { Bit { source: :default, tips: job.default_tips() } }
 
@@ -52,7 +47,7 @@ test "the drawn rotor is the table's, with y up" (setup: Setup, looseness: u8, t
 }
 
 test "the drawn opening has the play, and each part has a cross on its center" {
-  job = job_for(4, 20.0, 0, 0.05)
+  job = job_for(play: 0.05)
   markup = draw(job, usual_bit(job))
   expect attribute(group(markup, "opening"), "d")
     == "M10.05 -10.05L10.05 10.05L-10.05 10.05L-10.05 -10.05Z"
@@ -61,7 +56,7 @@ test "the drawn opening has the play, and each part has a cross on its center" {
 
 test "the rotor carries each tip and its edge, counterclockwise from the x axis" {
   tips = [Tip { distance: 5.0, degrees: 90.0 }, Tip { distance: 8.0, degrees: -60.0 }]
-  rotor = group(draw(job_for(4, 20.0, 0, 0.0), Bit { source: :given, tips }), "rotor")
+  rotor = group(draw(job_for(), Bit { source: :given, tips }), "rotor")
   expect rotor.count("class=\"edge\"") == 2 and rotor.count("<circle") == 2
   expect rotor.contains("d=\"M0 0L0 5\"") and rotor.contains("cx=\"0\" cy=\"5\"")
   expect rotor.contains("d=\"M0 0L4 -6.9282\"") and rotor.contains("cx=\"4\" cy=\"-6.9282\"")
@@ -70,7 +65,7 @@ test "the rotor carries each tip and its edge, counterclockwise from the x axis"
 fn texts(markup: Str) -> List<Str> { markup.lines().filter(line => line.starts_with("<text")) }
 
 test "the captions give the opening, the play, the hole and every tip" {
-  job = Job(Rotor(Polygon { sides: 4, side_length: 20.0 }, 0), 18.5, 10, 0.05)
+  job = job_for(hole: 18.5, play: 0.05)
   tips = List.filled_by(each(1, 40), index => Tip { distance: 1.0 / 3.0, degrees: F64(index) })
   lines = texts(draw(job, Bit { source: :suggested, tips })).map(line => between(line, ">", "<"))
   expect lines[..3]
@@ -154,7 +149,12 @@ test "nothing runs off the page or into anything else" (setup: Setup, looseness:
 }
 
 test "the page holds the most tips, the longest numbers, and the smallest and largest guides" {
-  job = job_for(each(3, 4, 64), each(1.0, 10_000.0), each(0, 100), each(0.0, 0.1, 1e-300))
+  job = job_for(
+    sides: each(3, 4, 64),
+    rounding: each(0, 100),
+    guide: each(1.0, 10_000.0),
+    play: each(0.0, 0.1, 1e-300),
+  )
   odd = Tip { distance: 0.0000012345678901234567, degrees: -0.0000012345678901234567 }
   _ = expect_laid_out(draw(job, Bit {
     source: :given,
@@ -163,7 +163,7 @@ test "the page holds the most tips, the longest numbers, and the smallest and la
 }
 
 test "a bit of an ordinary size fits on A4 paper" {
-  job = job_for(each(3, 4, 6), each(1.0, 20.0, 40.0), 0, 0.05)
+  job = job_for(sides: each(3, 4, 6), guide: each(1.0, 20.0, 40.0), play: 0.05)
   page = expect_laid_out(draw(job, usual_bit(job)))
   expect page.x <= 210.0 and page.y <= 297.0
 }

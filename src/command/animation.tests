@@ -1,15 +1,11 @@
 // That the saved animation shows what the report says.
 import server/scenarios
-import ../geometry { Polygon }
-import ../job { Job }
 import ../main { drill, pictured_report, saved, with_tool }
 import ../material
 import ../readback { between, paints }
-import ../rotor { Rotor, Rounding }
-import ../setups { FewSides, GuideSize }
+import ../rotor { Rounding }
+import ../setups { FewSides, GuideSize, SomeCells, job_for }
 import ../tip { Tip }
-
-type FewCells = Int where 10 <= it <= 25
 
 test "saves a picture with a panel for each set of tips" with scenarios {
   with_tool(() => {
@@ -22,7 +18,7 @@ test "saves a picture with a panel for each set of tips" with scenarios {
 test "the picture shows the cells that the report counts" (
   sides: FewSides,
   rounding: Rounding,
-  cells: FewCells,
+  cells: SomeCells,
   shrink: u8,
   spots: [(u8, u8); 2],
 ) with scenarios {
@@ -40,12 +36,12 @@ test "the picture shows the cells that the report counts" (
 // corner. That runs along the sides, and on an odd grid it meets the cell on the apex.
 test "the picture shows every removed cell as gone, however slightly a tip leaves the hole" (
   size: GuideSize,
-  fewest: FewCells,
+  fewest: SomeCells,
   excess: i8,
 ) with scenarios {
   cells = fewest + each(0, 1)
   side_length = size.side_length
-  job = Job(Rotor(Polygon { sides: 3, side_length }, 0), side_length, cells)
+  job = job_for(sides: 3, guide: side_length, cells: cells)
   tip = Tip { distance: side_length * 3.0.sqrt() / 4.0 + F64(excess) * 2e-8, degrees: 0.0 }
   plate = job.drill([tip])
   with_tool(() => {
