@@ -9,6 +9,55 @@ import ./setups { FewCells, FewSides, Setup, Spot, Spots, job_for }
 
 fn share_cut(plate: Plate) -> F64 { F64(plate.tally().cut) / F64(plate.starting_total) }
 
+// Where each cell's center is, in the order of the plate's cells.
+fn centers(plate: Plate) -> List<Point> {
+  middle = F64(plate.width - 1) / 2.0
+  List.filled_by(plate.cells.size, index => {
+    vec2(F64(index % plate.width) - middle, F64(index / plate.width) - middle)
+      .scale(plate.cell_size)
+  })
+}
+
+// Compares each cell, and the step that removed it, with the model. It also looks at the ring of
+// places just off the plate, where nothing may be cut. Returns how many cells were left in doubt.
+fn compare_with_model(job: Job, tips: [Tip]) -> Int {
+  plate = job.drill(tips)
+  tracks = tips.map(tip => Track(job.rotor, tip))
+  cell_size = 2.0 * job.hole.inradius() / F64(job.resolution)
+  middle = F64(plate.width - 1) / 2.0
+  var in_doubt = 0
+  for row in -1..=plate.width {
+    for column in -1..=plate.width {
+      center = vec2(F64(column) - middle, F64(row) - middle).scale(cell_size)
+      is_on_plate = 0 <= row < plate.width and 0 <= column < plate.width
+      cell: Cell = if is_on_plate { plate.cells[row * plate.width + column] } else { :surround }
+
+      expect (cell is :uncut | :cut(_)) == (model.past_sides(job.hole, center) < -1e-10 * cell_size)
+
+      passes = model.first_passes(tracks, center)
+      removed_at = if cell is :cut(step) | :gouged(step) { Int(step) } else { no_step }
+      expect passes.possible <= removed_at <= passes.certain
+      if passes.possible < no_step and passes.certain == no_step { in_doubt += 1 }
+    }
+  }
+
+  in_doubt
+}
+
+// Returns the tip that's exactly over this point after some share of a turn. It doesn't use the
+// job's poses.
+fn tip_over(rotor: Rotor, point: Point, turns: F64) -> Tip {
+  heading = model.heading_after(turns)
+  offset = point - model.center_after(rotor, turns)
+  degrees = (offset.y.atan2(offset.x) - heading).to_degrees().floor_mod(360.0)
+  Tip { distance: offset.length(), degrees }
+}
+
+fn cell_at(plate: Plate, point: Point) -> Cell {
+  index = centers(plate).find_min_by(center => (center - point).length())
+  plate.cells[index else panic("a plate has cells")]
+}
+
 test "the Reuleaux triangle cuts its known share of the square" {
   plate = job_for(cells: 400).drill([Tip { distance: 11.547, degrees: 0.0 }])
   expect share_cut(plate).is_near(2.0 * 3.0.sqrt() + pi / 6.0 - 3.0, 0.0002)
@@ -41,35 +90,6 @@ test "three tips finish in a third of a turn" {
   }
 }
 
-// A slow model, which watches one point from the rotor's own point of view. The point is cut if it
-// is on the cutting edge, or passes from one side to the other, between the center and the tip.
-// This returns by how much it does at best, in millimeters, which is negative for a miss.
-fn deepest_pass(job: Job, tip: Tip, point: Point) -> F64 {
-  var deepest = -F64.infinity(), previous: Point? = none
-  for pose in job.poses {
-    angle = -pose.heading - tip.degrees.to_radians()
-    seen = (point - pose.center).rotate(vec2(angle.cos(), angle.sin()))
-    if seen.y.abs() < 1e-9 { deepest = max(deepest, min(seen.x, tip.distance - seen.x)) }
-    if previous is some(last) and (last.y < 0.0) != (seen.y < 0.0) {
-      along = last.x + (seen.x - last.x) * last.y / (last.y - seen.y)
-      deepest = max(deepest, min(along, tip.distance - along))
-    }
-
-    previous = seen
-  }
-
-  deepest
-}
-
-// Where each cell's center is, in the order of the plate's cells.
-fn centers(plate: Plate) -> List<Point> {
-  middle = F64(plate.width - 1) / 2.0
-  List.filled_by(plate.cells.size, index => {
-    vec2(F64(index % plate.width) - middle, F64(index / plate.width) - middle)
-      .scale(plate.cell_size)
-  })
-}
-
 // At a multiple of 45 degrees, an edge can start along a whole line of cells' centers.
 test "the cut matches a model that follows each cell" (
   sides: FewSides,
@@ -83,37 +103,11 @@ test "the cut matches a model that follows each cell" (
 
   plate = job.drill([tip])
   for index, center in centers(plate) {
-    depth = deepest_pass(job, tip, center)
+    depth = model.deepest_pass(job.poses, tip, center)
 
     // The model fills in between steps with straight lines, which are off by less than this.
     if depth.abs() > 0.001 { expect plate.cells[index].is_removed() == (depth > 0.0) }
   }
-}
-
-// Compares each cell, and the step that removed it, with the model. It also looks at the ring of
-// places just off the plate, where nothing may be cut. Returns how many cells were left in doubt.
-fn compare_with_model(job: Job, tips: [Tip]) -> Int {
-  plate = job.drill(tips)
-  tracks = tips.map(tip => Track(job.rotor, tip))
-  cell_size = 2.0 * job.hole.inradius() / F64(job.resolution)
-  middle = F64(plate.width - 1) / 2.0
-  var in_doubt = 0
-  for row in -1..=plate.width {
-    for column in -1..=plate.width {
-      center = vec2(F64(column) - middle, F64(row) - middle).scale(cell_size)
-      is_on_plate = 0 <= row < plate.width and 0 <= column < plate.width
-      cell: Cell = if is_on_plate { plate.cells[row * plate.width + column] } else { :surround }
-
-      expect (cell is :uncut | :cut(_)) == (model.past_sides(job.hole, center) < -1e-10 * cell_size)
-
-      passes = model.first_passes(tracks, center)
-      removed_at = if cell is :cut(step) | :gouged(step) { Int(step) } else { no_step }
-      expect passes.possible <= removed_at <= passes.certain
-      if passes.possible < no_step and passes.certain == no_step { in_doubt += 1 }
-    }
-  }
-
-  in_doubt
 }
 
 test "several tips, in a hole of any size, cut what the model does" (setup: Setup, spots: Spots) {
@@ -126,20 +120,6 @@ test "the model is sure of nearly every cell, even in the smallest hole" {
   job = Setup { sides, rounding, size: :largest, shrink: each(0, 128, 255), cells: 13 }.job()
   spots = [Spot { reach: 40, angle: 3 }, Spot { reach: 110, angle: -50 }]
   expect compare_with_model(job, spots.map(spot => spot.tip(job))) <= 2
-}
-
-// Returns the tip that's exactly over this point after some share of a turn. It doesn't use the
-// job's poses.
-fn tip_over(rotor: Rotor, point: Point, turns: F64) -> Tip {
-  heading = model.heading_after(turns)
-  offset = point - model.center_after(rotor, turns)
-  degrees = (offset.y.atan2(offset.x) - heading).to_degrees().floor_mod(360.0)
-  Tip { distance: offset.length(), degrees }
-}
-
-fn cell_at(plate: Plate, point: Point) -> Cell {
-  index = centers(plate).find_min_by(center => (center - point).length())
-  plate.cells[index else panic("a plate has cells")]
 }
 
 // Chance seldom puts an edge exactly on a cell, so this draws the cell and the moment, and aims.

@@ -1,8 +1,10 @@
-// A slow model of the cut, which follows one point through the turn. It shares just the rotor's
-// shape with the real code, and has its own poses and its own idea of what's in the hole.
+// Slow models of the cut, and of how far a tip goes. They share just the rotor's shape with the
+// real code, and have their own poses and their own idea of what's in the hole. The two that are
+// passed the job's poses are the exception.
 import math { pi }
 import vectors { vec2 }
 import ./geometry { Point, Polygon }
+import ./motion { Pose }
 import ./rotor { Rotor }
 import ./tip { Millimeters, Tip, TipStep }
 
@@ -56,6 +58,11 @@ pub fn rattled_past_sides(rotor: Rotor, hole: Polygon, play: F64, tip: Tip) -> F
   }
 
   farthest
+}
+
+// The farthest that a tip is seen past the hole's sides in these poses, with no play.
+pub fn stepped_past_sides(poses: [Pose], hole: Polygon, tip: Tip) -> F64 {
+  poses.map(pose => past_sides(hole, pose.place(tip.point()))).max() else panic("a turn has poses")
 }
 
 // How far a point is from the nearest point of a polygon, which is 0 if it's inside.
@@ -165,4 +172,28 @@ pub fn first_passes(tracks: [Track], point: Point) -> Passes {
   }
 
   Passes { possible, certain }
+}
+
+// A second model of the cut, which watches one point from the rotor's own point of view. The point
+// is cut if it's on the edge, or passes from one side to the other, between the center and the tip.
+// This returns by how much it does at best, in millimeters, which is negative for a miss.
+//
+// `first_passes` is only certain of a point that changes sides, so it may leave one in doubt that's
+// exactly on the edge as the turn starts and ends. This one settles those, but doesn't say in which
+// step a point is cut.
+pub fn deepest_pass(poses: [Pose], tip: Tip, point: Point) -> F64 {
+  var deepest = -F64.infinity(), previous: Point? = none
+  for pose in poses {
+    angle = -pose.heading - tip.degrees.to_radians()
+    seen = (point - pose.center).rotate(unit(angle))
+    if seen.y.abs() < 1e-9 { deepest = max(deepest, min(seen.x, tip.distance - seen.x)) }
+    if previous is some(last) and (last.y < 0.0) != (seen.y < 0.0) {
+      along = last.x + (seen.x - last.x) * last.y / (last.y - seen.y)
+      deepest = max(deepest, min(along, tip.distance - along))
+    }
+
+    previous = seen
+  }
+
+  deepest
 }

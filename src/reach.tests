@@ -2,18 +2,6 @@ import ./model
 import ./rotor { Rounding }
 import ./setups { FewSides, Setup, Spot, job_for }
 
-// How far the tip gets past the hole's sides, by looking at each step.
-fn stepped_past_sides(job: Job, tip: Tip) -> F64 {
-  var worst = -F64.infinity()
-  normals = job.hole.side_angles().map(angle => vec2(angle.cos(), angle.sin()))
-  for pose in job.poses {
-    at = pose.place(tip.point())
-    for normal in normals { worst = max(worst, at.dot(normal) - job.hole.inradius()) }
-  }
-
-  worst
-}
-
 test "a tip gets as far past the sides as it's seen to at the steps" (
   sides: FewSides,
   rounding: Rounding,
@@ -25,7 +13,9 @@ test "a tip gets as far past the sides as it's seen to at the steps" (
   tip = Tip { distance: F64(tenths) / 10.0, degrees: F64(degrees) }
 
   // The steps can only miss the very worst moment, and not by much.
-  expect -1e-9 <= job.past_sides_without_play(tip) - stepped_past_sides(job, tip) <= 0.001
+  expect -1e-9
+    <= job.past_sides_without_play(tip) - model.stepped_past_sides(job.poses, job.hole, tip)
+    <= 0.001
 }
 
 test "with the play, a tip gets as far past the sides as the model has it rattle" (
@@ -61,7 +51,7 @@ test "the longest safe tip stays inside, and a micrometer more wouldn't" (
 ) {
   job = job_for(sides, rounding)
   tip = job.longest_safe_tip(F64(degrees))
-  expect stepped_past_sides(job, tip) < 0.0
+  expect model.stepped_past_sides(job.poses, job.hole, tip) < 0.0
   expect not job.is_safe(Tip { ..tip, distance: tip.distance + 0.001 })
 }
 

@@ -1,13 +1,24 @@
-import ./geometry { Polygon, direction }
+import ./geometry { Polygon }
 import ./model
 import ./motion
 import ./rotor { Rotor, Rounding }
 import ./setups { FewSides, Setup, SomeSides, Spots, job_for }
-import ./tip { Millimeters }
 
 fn suggested_tips(job: Job, tips: [Tip], step: TipStep = finest_step) -> List<Tip>? {
   suggest(job, Trial(job, :given, tips), step)?.tips
 }
+
+type Degrees = Decimal(3)
+
+// An angle in exact thousandths of a degree, from 0 up to a whole turn.
+fn exact_angle(tip: Tip) -> Int {
+  exact = Degrees.read("{tip.degrees}") else panic("{tip} has too many digits")
+  exact.units.floor_mod(360_000)
+}
+
+// One of two angles, as it is or a turn back.
+data Spelling { is_second: Bool, is_turned_back: Bool }
+type Spellings = List<Spelling> where 2 <= it.size <= 4
 
 test "a timid tip is moved out to the rotor's corner" {
   expect suggested_tips(job_for(cells: 60), [Tip { distance: 8.0, degrees: 30.0 }])
@@ -58,14 +69,7 @@ test "a suggestion is no more tips, and none is ever seen outside the hole" (
   found = suggest(job, Trial(job, :given, tips)) else return
   expect 1 <= found.tips.size <= 2
   expect found.plate.cells == job.drill(found.tips).cells
-
-  normals = job.hole.side_angles().map(angle => direction(angle))
-  for tip in found.tips {
-    for pose in job.poses {
-      at = pose.place(tip.point())
-      expect normals.all(normal => at.dot(normal) < job.hole.inradius())
-    }
-  }
+  expect found.tips.all(tip => model.stepped_past_sides(job.poses, job.hole, tip) < 0.0)
 }
 
 test "on any guide, a suggestion reads back as it's printed, and the model keeps it inside" (
@@ -77,15 +81,8 @@ test "on any guide, a suggestion reads back as it's printed, and the model keeps
   typed = found.tips.map(tip => Tip.read("{tip}") else panic("{tip} can't be typed in"))
   expect typed == found.tips
   expect typed.all(tip => tip.distance == (tip.distance * 1000.0).round() / 1000.0)
-
-  // A prime number of moments puts them between the steps.
-  for moment in 0..1009 {
-    turns = F64(moment) / 1009.0
-    center = model.center_after(job.rotor, turns)
-    for tip in typed {
-      along = direction(model.heading_after(turns) + tip.degrees.to_radians())
-      expect model.past_sides(job.hole, center + along.scale(tip.distance)) < -0.00000099
-    }
+  for tip in typed {
+    expect model.rattled_past_sides(job.rotor, job.hole, 0.0, tip) < -0.00000099
   }
 }
 
@@ -160,16 +157,6 @@ test "a step suggests what rounding by hand and drilling again would" (
     expect model.rattled_past_sides(job.rotor, job.hole, job.play, tip) < -0.00000099
   }
 }
-
-// An angle in exact thousandths of a degree, from 0 up to a whole turn.
-fn exact_angle(tip: Tip) -> Int {
-  exact = Millimeters.read("{tip.degrees}") else panic("{tip} has too many digits")
-  exact.units.floor_mod(360_000)
-}
-
-// One of two angles, as it is or a turn back.
-data Spelling { is_second: Bool, is_turned_back: Bool }
-type Spellings = List<Spelling> where 2 <= it.size <= 4
 
 test "no two suggested tips share an angle, however hers are spelled, and no cut is lost" (
   sides: FewSides,
