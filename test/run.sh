@@ -41,6 +41,28 @@ tail -n 1 bit.svg | grep -qx '</svg>'
 drill --sides 64 --guide 10000 --cells 1000 --step 0.7
 grep -q 'Default tips: --tip 101802.4@0 ' report
 
+# The README's first example, whose report it shows in full.
+drill --tip 13@0
+diff - report <<'END'
+Guide:   4 sides of 20 mm
+Rotor:   3 corners, 11.547 mm from its center
+Fit:     touches every side and crosses none, within 0.000001 mm
+Center:  wanders up to 1.631 mm from the middle
+Hole:    4 sides of 20 mm
+
+Your tips: --tip 13@0
+  Cut:     400.000 mm² (100.00%), 160000 cells
+  Uncut:   0.000 mm² (0.00%), 0 cells
+  Total:   400.000 mm² (100.00%), 160000 cells
+  Outside: 107.190 mm², up to 1.453 mm past the hole
+
+Suggested tips: --tip 11.547@0
+  Cut:     395.100 mm² (98.78%), 158040 cells
+  Uncut:   4.900 mm² (1.22%), 1960 cells
+  Total:   400.000 mm² (100.00%), 160000 cells
+  Outside: nothing
+END
+
 # The README's example of angles that suit a coarse step.
 drill --step 1
 grep -q 'Uncut: .*(10.97%)' report
